@@ -1,0 +1,26 @@
+# Notes
+
+## Open questions about the spec
+- **How few marks are too few?** We take it to mean that none would be left after trimming. One
+  remaining mark is its own mean.
+- **How far does "no score" reach?** We give no score to that item, and no total to its competitor,
+  since a total that leaves an item out could pass for a real one. Everything else is still scored.
+- **What if a competitor has no line for one of the rulebook's components?** We treat it as a panel
+  that gave no marks, so that competitor gets no total. Elements differ from one competitor to the
+  next, so a missing element can't be noticed.
+- **Should competitors be ranked?** The spec asks only for breakdowns and totals, and gives no rule
+  for ties, so they're printed in the order of the marks file.
+
+## Rules that must always hold
+1. Exactly the stated number of highest and lowest marks are dropped, even when judges tie, and
+   every other mark counts equally.
+2. No part of a point is gained or lost in the arithmetic.
+3. A value is rounded only at a step that the rulebook names, to hundredths, and in the way that it
+   says, for exact halves and negative values too.
+4. An item's score is its trimmed mean times its multiplier, plus any base value, and a total counts
+   each of the competitor's items once.
+5. A panel with no marks left to average gets an explanation and no score, and nobody gets a total
+   that leaves an item out.
+6. The number that's printed is the number that was worked out.
+7. A line that can't be understood is reported with its file and line, and never skipped or guessed
+   at.
