@@ -1,0 +1,3 @@
+# panelscore
+
+Turns judges' marks into competition scores, using trimmed means and exact fractions.
