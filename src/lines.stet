@@ -1,0 +1,38 @@
+// The layout that both input files share: lines of the form `KEYWORD NAME: VALUE`.
+import unicode
+import ./fraction { Fraction }
+import ./numeral
+
+// The name may be empty. If it has several words, they have one space between them.
+pub data Entry { line_number: Int, keyword: Text, name: Text, value: Text }
+
+// Something wrong with an input file. It has no line number if it's about the whole file.
+pub data Mistake { line_number: Int? = none, message: Text }
+
+// Skips blank lines, and those that begin with #.
+pub fn each_entry<E>(text: Str, handle: fn(Entry) fails E) {
+  // A lone CR ends a line too, or else a comment could hide the line after it.
+  for index, padded in text.replace("\r\n", "\n").replace("\r", "\n").lines() {
+    line = unicode.trim(padded)
+    if line.is_empty() or line.starts_with("#") { continue }
+    handle(read_entry(line, index + 1))
+  }
+}
+
+fn read_entry(line: Str, line_number: Int) -> Entry {
+  (key, some(value)) = line.cut(':')
+    else fail Mistake { line_number, message: "this line has no colon" }
+  words = unicode.words(key)
+  keyword = words.first()
+    else fail Mistake { line_number, message: "this line starts with a colon" }
+  Entry { line_number, keyword, name: words[1..].join(" "), value: unicode.trim(value) }
+}
+
+pub fn Entry.mistake(self, message: Str) -> Mistake {
+  Mistake { line_number: @line_number, message }
+}
+
+// Reads a number that's written on this entry's line.
+pub fn Entry.read_number(self, word: Str) -> Fraction {
+  numeral.read(word) else fail @mistake("'{word}' isn't a number such as 3, -0.25 or 2/3")
+}
