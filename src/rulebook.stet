@@ -1,0 +1,119 @@
+// A rulebook, and the file that states it.
+import unicode
+import ./fraction { Fraction }
+import ./lines { Entry, Mistake }
+import ./panel { Trim }
+import ./rounding { Mode }
+
+pub type Kind = element | component
+
+// Something that a panel marks.
+pub data Item { kind: Kind, name: Text }
+
+pub data ItemRule { multiplier: Fraction, base: Fraction? }
+
+// The steps at which a rulebook may round.
+pub type Step =
+  | mean(Kind)      // an item's trimmed mean
+  | product(Kind)   // that times the multiplier
+  | score(Kind)     // that plus any base value
+  | subtotal(Kind)  // the sum of a competitor's scores of this kind
+  | total           // the sum of both subtotals
+
+pub data Rulebook { trim: Trim, items: Map<Item, ItemRule>, roundings: Map<Step, Mode> }
+
+pub fn Item.label(self) -> Text { "{@kind.name} {@name}" }
+
+pub fn Step.label(self) -> Text {
+  match self {
+    :mean(kind) => "{kind.name} mean"
+    :product(kind) => "{kind.name} product"
+    :score(kind) => "{kind.name} score"
+    :subtotal(kind) => "{kind.name} subtotal"
+    :total => "total"
+  }
+}
+
+fn all_steps() -> List<Step> {
+  var steps = List<Step>()
+  for kind in Kind.all {
+    steps.extend([:mean(kind), :product(kind), :score(kind), :subtotal(kind)])
+  }
+
+  steps.push(:total)
+  steps
+}
+
+type End = lowest | highest
+
+pub fn parse(text: Str) -> Rulebook {
+  var drops = Map<End, Size>(), items = Map<Item, ItemRule>(), roundings = Map<Step, Mode>()
+  lines.each_entry(text, entry => {
+    match entry.keyword {
+      "drop" => set_once(edit drops, read_end(entry), read_count(entry), entry)
+      "round" => set_once(edit roundings, read_step(entry), read_mode(entry), entry)
+      else => {
+        kind = Kind.from_name(entry.keyword) else fail entry.mistake(
+          "expected drop, round, element or component, not '{entry.keyword}'"
+        )
+        set_once(edit items, read_item(kind, entry), read_item_rule(kind, entry), entry)
+      }
+    }
+  })
+
+  trim = Trim { lowest: stated_drop(drops, :lowest), highest: stated_drop(drops, :highest) }
+  Rulebook { trim, items, roundings }
+}
+
+fn set_once<K: Key, V>(edit rules: Map<K, V>, take key: K, take value: V, entry: Entry) {
+  if rules.put(key, value) is not none {
+    fail entry.mistake("'{entry.keyword} {entry.name}' is stated twice")
+  }
+}
+
+fn stated_drop(drops: Map<End, Size>, end: End) -> Size {
+  drops.get(end) else fail Mistake { message: "there's no line such as 'drop {end.name}: 1'" }
+}
+
+fn read_end(entry: Entry) -> End {
+  End.from_name(entry.name) else fail entry.mistake("expected 'drop lowest' or 'drop highest'")
+}
+
+fn read_count(entry: Entry) -> Size {
+  if entry.value.to_int() is some(number) and Size.of(number) is some(count) { return count }
+  fail entry.mistake("'{entry.value}' isn't a possible number of marks")
+}
+
+fn read_step(entry: Entry) -> Step {
+  steps = all_steps()
+  steps.first_where(step => step.label() == entry.name) else {
+    choices = steps.map(step => step.label()).join(", ")
+    fail entry.mistake("'{entry.name}' isn't a step; choose from {choices}")
+  }
+}
+
+fn read_mode(entry: Entry) -> Mode {
+  Mode.all.first_where(mode => mode.word == entry.value) else {
+    choices = Mode.all.map(mode => mode.word).join(", ")
+    fail entry.mistake("'{entry.value}' isn't a way to round; choose from {choices}")
+  }
+}
+
+pub fn read_item(kind: Kind, entry: Entry) -> Item {
+  if entry.name.is_empty() { fail entry.mistake("this {kind.name} has no name") }
+  Item { kind, name: entry.name }
+}
+
+fn read_item_rule(kind: Kind, entry: Entry) -> ItemRule {
+  match unicode.words(entry.value) {
+    ["multiplier", multiplier] => ItemRule { multiplier: entry.read_number(multiplier), base: none }
+    ["multiplier", multiplier, "base", base] if kind == :element => ItemRule {
+      multiplier: entry.read_number(multiplier),
+      base: entry.read_number(base),
+    }
+    else => fail entry.mistake(match kind {
+      :element => "expected 'multiplier NUMBER' or 'multiplier NUMBER base NUMBER'"
+      :component => "expected just 'multiplier NUMBER', since a component has no base value"
+    })
+  }
+}

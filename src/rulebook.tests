@@ -1,0 +1,68 @@
+import ./helpers { mistake_in, ratio }
+
+fn refusal(text: Str) -> Text {
+  mistake_in(() => { _ = parse(text) })
+}
+
+test "a rulebook states trimming, items and rounding" {
+  rules = parse("""
+    drop highest: 2
+    drop lowest: 0
+    element 3Lz: multiplier 0.59 base 5.90
+    element Fall: multiplier -1
+    component Skating skills: multiplier 5/3
+    round element product: half-even
+    round total: floor
+    """)
+  expect rules.trim == Trim { lowest: 0, highest: 2 }
+  expect rules.items == Map.of_pairs([
+    (
+      Item { kind: :element, name: "3Lz" },
+      ItemRule { multiplier: ratio(59, 100), base: ratio(59, 10) },
+    ),
+    (Item { kind: :element, name: "Fall" }, ItemRule { multiplier: ratio(-1, 1), base: none }),
+    (
+      Item { kind: :component, name: "Skating skills" },
+      ItemRule { multiplier: ratio(5, 3), base: none },
+    ),
+  ])
+  expect rules.roundings
+    == Map.of_pairs([(Step.product(:element), Mode.half_even), (Step.total, Mode.floor)])
+}
+
+test "any step can be rounded in any mode" (step: Step, mode: Mode) {
+  rules =
+    parse("drop lowest: 1\ndrop highest: 1\nround {step.label()}: {mode.name.replace("_", "-")}")
+  expect rules.roundings == Map.of_pairs([(step, mode)])
+}
+
+expect refusal("") == "there's no line such as 'drop lowest: 1'"
+expect refusal("drop lowest: 1") == "there's no line such as 'drop highest: 1'"
+expect refusal("drop: 1") == "1: expected 'drop lowest' or 'drop highest'"
+expect refusal("trim: 1") == "1: expected drop, round, element or component, not 'trim'"
+expect refusal("element: multiplier 1") == "1: this element has no name"
+expect refusal("element 2A: multiplier 0,5") == "1: '0,5' isn't a number such as 3, -0.25 or 2/3"
+
+expect refusal("element 2A: base 3.30")
+  == "1: expected 'multiplier NUMBER' or 'multiplier NUMBER base NUMBER'"
+
+expect refusal("component Style: multiplier 1 base 2")
+  == "1: expected just 'multiplier NUMBER', since a component has no base value"
+
+expect refusal("round mean: floor")
+  .starts_with("1: 'mean' isn't a step; choose from element mean, ")
+
+// People disagree about where "half up" takes a negative value.
+expect refusal("round total: half-up")
+  .starts_with("1: 'half-up' isn't a way to round; choose from ")
+
+test "the number to drop is a count" {
+  count = each("", "-1", "1.5", "one", "1 2", "9223372036854775807", "99999999999999999999")
+  expect refusal("drop lowest: {count}") == "1: '{count}' isn't a possible number of marks"
+}
+
+test "nothing can be stated twice" {
+  (key, value) =
+    each(("drop lowest", "1"), ("round total", "floor"), ("element 2A", "multiplier 1"))
+  expect refusal("{key}: {value}\n{key}: {value}") == "2: '{key}' is stated twice"
+}
