@@ -1,0 +1,51 @@
+import ./helpers { mistake_in, ratio }
+
+const rules = """
+  drop lowest: 1
+  drop highest: 1
+  element 2A: multiplier 0.33 base 3.30
+  component Style: multiplier 2
+  """
+
+fn read(text: Str) -> List<Competitor> { parse(text, rulebook.parse(rules)) }
+
+fn refusal(text: Str) -> Text {
+  mistake_in(() => { _ = read(text) })
+}
+
+fn outline(competitor: Competitor) -> List<Text> {
+  competitor.items.map(marked => "{marked.item.name} {marked.marks.size}")
+}
+
+test "marks belong to the competitor above them, and get their item's rule" {
+  competitors =
+    read("competitor: Ada  Berg\nelement 2A: 1\t-0.5\ncompetitor: Bo\ncomponent Style: 7")
+  expect competitors.map(competitor => competitor.name) == ["Ada Berg", "Bo"]
+  expect competitors[0].items[0] == MarkedItem {
+    item: Item { kind: :element, name: "2A" },
+    rule: ItemRule { multiplier: ratio(33, 100), base: ratio(33, 10) },
+    marks: [ratio(1, 1), ratio(-1, 2)],
+  }
+
+  expect outline(competitors[1]) == ["Style 1"]
+}
+
+test "an element can be repeated, and a missing component has no marks" {
+  expect outline(read("competitor: Ada\nelement 2A: 1 2\nelement 2A:")[0])
+    == ["2A 2", "2A 0", "Style 0"]
+}
+
+expect refusal("# nobody") == "there's no line such as 'competitor: NAME'"
+expect refusal("competitor:") == "1: expected 'competitor: NAME'"
+expect refusal("competitor Ada: 1 2 3") == "1: expected 'competitor: NAME'"
+expect refusal("competitor: Zoë Li\ncompetitor: ZOË  LI") == "2: 'ZOË LI' is listed twice"
+expect refusal("element 2A: 1") == "1: marks need a line such as 'competitor: NAME' above them"
+expect refusal("competitor: Ada\n2A: 1") == "2: expected competitor, element or component, not '2A'"
+expect refusal("competitor: Ada\nelement 2a: 1") == "2: the rulebook has no element '2a'"
+expect refusal("competitor: Ada\nelement Style: 1") == "2: the rulebook has no element 'Style'"
+
+expect refusal("competitor: Ada\nelement 2A: 1 - 2")
+  == "2: '-' isn't a number such as 3, -0.25 or 2/3"
+
+expect refusal("competitor: Ada\ncomponent Style: 7\ncomponent Style: 8")
+  == "3: 'Ada' already has marks for component Style"
