@@ -1,0 +1,114 @@
+// Works out a competitor's scores, and keeps each step's figure for the breakdown.
+import ./fraction { Fraction, Ratio, exact_sum }
+import ./marks { Competitor, MarkedItem }
+import ./panel { Panel }
+import ./rounding { rounds_to }
+import ./rulebook { Kind, Rulebook, Step }
+
+// What one step came to, before and after any rounding. Later steps use `value`.
+pub data Figure { exact: Fraction, value: Fraction }
+
+pub data Working { panel: Panel, mean: Figure, product: Figure, score: Figure }
+
+// There's no working if the panel gave too few marks.
+pub data Row { marked: MarkedItem, working: Working? }
+
+// A competitor's items of one kind.
+pub data Section { rows: List<Row>, subtotal: Figure? }
+
+pub data Scorecard { name: Text, elements: Section, components: Section, total: Figure? }
+
+// Whether this is `exact`, rounded if the rulebook names `step` and untouched if it doesn't.
+pub spec fn Figure.follows(self, exact: Ratio, step: Step, rules: Rulebook) -> Bool {
+  @exact.value().equals(exact) and match rules.roundings.get(step) {
+    some(mode) => rounds_to(@exact.value(), mode, @value.value())
+    none => @value == @exact
+  }
+}
+
+pub spec fn Row.is_right(self, rules: Rulebook) -> Bool {
+  MarkedItem { item, rule, marks: given } = @marked
+  working = @working else return given.size <= rules.trim.lowest + rules.trim.highest
+  Working { panel: trimmed, mean, product, score } = working
+  with_base = if rule.base is some(base) {
+    product.value.value().plus(base.value())
+  } else {
+    product.value.value()
+  }
+
+  trimmed.is_trim_of(given, rules.trim)
+    and mean.follows(exact_sum(trimmed.kept).over(trimmed.kept.size), :mean(item.kind), rules)
+    and product.follows(
+      mean.value.value().times(rule.multiplier.value()),
+      :product(item.kind),
+      rules,
+    )
+    and score.follows(with_base, :score(item.kind), rules)
+}
+
+// All rounding happens here.
+fn settle(exact: Fraction, step: Step, rules: Rulebook) -> Figure {
+  claim result.exact == exact and result.follows(exact.value(), step, rules)
+
+  mode = rules.roundings.get(step) else return Figure { exact, value: exact }
+  Figure { exact, value: rounding.round(exact, mode) }
+}
+
+fn score_item(marked: MarkedItem, rules: Rulebook) -> Row {
+  claim result.marked == marked and result.is_right(rules)
+
+  trimmed = rules.trim.apply(marked.marks) else return Row { marked, working: none }
+  kind = marked.item.kind
+  mean = settle(trimmed.mean(), :mean(kind), rules)
+  product = settle(mean.value.times(marked.rule.multiplier), :product(kind), rules)
+  with_base = if marked.rule.base is some(base) { product.value.plus(base) } else { product.value }
+  score = settle(with_base, :score(kind), rules)
+  Row { marked, working: Working { panel: trimmed, mean, product, score } }
+}
+
+pub spec fn Section.is_right(self, items: [MarkedItem], kind: Kind, rules: Rulebook) -> Bool {
+  scores = @rows.filter_map(row => row.working?.score.value)
+  @rows.map(row => row.marked) == items.filter(marked => marked.item.kind == kind)
+    and @rows.all(row => row.is_right(rules))
+    and match @subtotal {
+      some(subtotal) => @rows.all(row => row.working is not none)
+        and subtotal.follows(exact_sum(scores), :subtotal(kind), rules)
+      none => @rows.any(row => row.working is none)
+    }
+}
+
+fn score_section(items: [MarkedItem], kind: Kind, rules: Rulebook) -> Section {
+  claim result.is_right(items, kind, rules)
+
+  rows = items.filter(marked => marked.item.kind == kind).map(marked => score_item(marked, rules))
+  if rows.any(row => row.working is none) { return Section { rows, subtotal: none } }
+  scores = rows.filter_map(row => row.working?.score.value)
+  Section { rows, subtotal: settle(fraction.sum(scores), :subtotal(kind), rules) }
+}
+
+pub fn score_competitor(competitor: Competitor, rules: Rulebook) -> Scorecard {
+  claim result.name == competitor.name
+  claim result.elements.is_right(competitor.items, :element, rules)
+  claim result.components.is_right(competitor.items, :component, rules)
+  claim if result.total is some(total) {
+    result.elements.subtotal is some(first)
+      and result.components.subtotal is some(second)
+      and total.follows(first.value.value().plus(second.value.value()), :total, rules)
+  }
+
+  // No total leaves an item out, and nobody whose panels were all large enough goes without one.
+  claim (result.total is not none)
+    == (competitor.items.size > 0 and every marked in competitor.items {
+      marked.marks.size > rules.trim.lowest + rules.trim.highest
+    })
+
+  elements = score_section(competitor.items, :element, rules)
+  components = score_section(competitor.items, :component, rules)
+  total: Figure? = match (elements.subtotal, components.subtotal) {
+    (some(first), some(second)) if not competitor.items.is_empty() =>
+      settle(first.value.plus(second.value), :total, rules)
+    else => none
+  }
+
+  Scorecard { name: competitor.name, elements, components, total }
+}
