@@ -1,0 +1,99 @@
+// Lays out a competitor's breakdown and total.
+import printf
+import unicode
+import ./fraction { Fraction }
+import ./marks { MarkedItem }
+import ./numeral
+import ./panel { Panel, Trim }
+import ./scoring { Figure, Row, Scorecard, Section }
+
+const score_places = 2
+
+const headings: List<Text> = [
+  "Item", "Marks (dropped)", "Mean", "Multiplier", "Product", "Base", "Score",
+]
+
+pub fn render(card: Scorecard, trim: Trim) -> Text {
+  var grid: List<List<Text>> = [headings]
+  grid.append(section_cells(card.elements, "Element subtotal"))
+  grid.append(section_cells(card.components, "Component subtotal"))
+
+  var body = List<Text>()
+  if grid.size > 1 {
+    for line in unicode.format_table(grid, [:left, :left, :right, :right, :right, :right, :right])
+        .lines() {
+      body.push(line)
+    }
+  } else {
+    body.push("No marks were given.")
+  }
+
+  for row in card.elements.rows + card.components.rows {
+    if row.working is none { body.push(explain_short_panel(row.marked, trim)) }
+  }
+
+  body.push("Total: {total_text(card.total)}")
+
+  var text = "{printf.replace_control_chars(card.name)}\n"
+  for line in body { text.add("  {line}\n") }
+  text
+}
+
+fn section_cells(section: Section, label: Str) -> List<List<Text>> {
+  if section.rows.is_empty() { return [] }
+  var grid = section.rows.map(row_cells)
+  grid.push(score_only_cells(label, "", section.subtotal))
+  grid
+}
+
+fn row_cells(row: Row) -> List<Text> {
+  MarkedItem { item, rule, marks: given } = row.marked
+  working =
+    row.working else return score_only_cells(item.name, given.map(mark_text).join(" "), none)
+  [
+    item.name,
+    panel_text(working.panel),
+    figure_text(working.mean),
+    score_text(rule.multiplier),
+    figure_text(working.product),
+    rule.base.map(score_text) else "",
+    figure_text(working.score),
+  ]
+}
+
+fn score_only_cells(label: Str, marks_text: Str, score: Figure?) -> List<Text> {
+  [label, marks_text, "", "", "", "", score.map(figure_text) else "no score"]
+}
+
+fn panel_text(trimmed: Panel) -> Text {
+  words = trimmed.lowest.map(dropped_text)
+    + trimmed.kept.map(mark_text)
+    + trimmed.highest.map(dropped_text)
+  words.join(" ")
+}
+
+fn mark_text(mark: Fraction) -> Text { numeral.write(mark, 0) }
+fn dropped_text(mark: Fraction) -> Text { "({mark_text(mark)})" }
+fn score_text(score: Fraction) -> Text { numeral.write(score, score_places) }
+
+fn figure_text(figure: Figure) -> Text {
+  if figure.value == figure.exact { return score_text(figure.value) }
+  "{score_text(figure.exact)} -> {score_text(figure.value)}"
+}
+
+fn total_text(total: Figure?) -> Text {
+  figure = total else return "no score"
+  text = numeral.write_with_preview(figure.value, score_places)
+  if figure.value == figure.exact {
+    text
+  } else {
+    "{text}, rounded from {score_text(figure.exact)}"
+  }
+}
+
+fn explain_short_panel(marked: MarkedItem, trim: Trim) -> Text {
+  label = printf.replace_control_chars(marked.item.label())
+  given = marked.marks.size.with_noun("mark", "marks")
+  dropping = "dropping the {trim.lowest} lowest and {trim.highest} highest"
+  "No score for {label}: it has {given}, and needs {trim.marks_needed()} to leave one after {dropping}."
+}
