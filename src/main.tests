@@ -1,0 +1,76 @@
+// These tests run the real main on a simulated machine.
+import server/scenarios { CommandResult, run_command }
+
+const rules = "drop lowest: 1\ndrop highest: 1\ncomponent Style: multiplier 2\n"
+
+fn expect_run(rulebook_bytes: [u8], marks_bytes: [u8], expected: CommandResult) {
+  scenarios.run(
+    main,
+    autostart: false,
+    files: [("rules", rulebook_bytes), ("marks", marks_bytes)],
+    () => { expect run_command("rules marks") == expected },
+  )
+}
+
+fn refusal(message: Str) -> CommandResult {
+  CommandResult { exit_code: 2, stderr: "panelscore: {message}\n" }
+}
+
+const ada_breakdown = """
+  Ada
+    Item                Marks (dropped)  Mean  Multiplier  Product  Base  Score
+    Style               (7) 8 (9)        8.00        2.00    16.00        16.00
+    Component subtotal                                                    16.00
+    Total: 16.00
+
+  """
+
+test "a competitor is scored" with scenarios {
+  expect_run(rules, "competitor: Ada\ncomponent Style: 9 7 8", CommandResult {
+    stdout: ada_breakdown,
+  })
+}
+
+test "one competitor's short panel doesn't hold up the next" with scenarios {
+  bo_breakdown = """
+    Bo
+      Item                Marks (dropped)  Mean  Multiplier  Product  Base     Score
+      Style               9                                                 no score
+      Component subtotal                                                    no score
+      No score for component Style: it has 1 mark, and needs 3 to leave one after dropping the 1 lowest and 1 highest.
+      Total: no score
+
+    """
+  expect_run(
+    rules,
+    "competitor: Bo\ncomponent Style: 9\ncompetitor: Ada\ncomponent Style: 9 7 8",
+    CommandResult {
+      exit_code: 1,
+      stdout: "{bo_breakdown}\n{ada_breakdown}",
+      stderr: "panelscore: 1 competitor has no total\n",
+    },
+  )
+}
+
+test "a mistake in the marks is located, and no scores are printed" with scenarios {
+  expect_run(
+    rules,
+    "competitor: Ada\ncomponent Style: 9 7 8\ncompetitor: Bo\ncomponent Style: 9 7 8,5",
+    refusal("marks:4: '8,5' isn't a number such as 3, -0.25 or 2/3"),
+  )
+}
+
+test "a mistake in the rulebook names that file" with scenarios {
+  expect_run("drop lowest: 1", "", refusal("rules: there's no line such as 'drop highest: 1'"))
+}
+
+test "a file has to be UTF-8" with scenarios {
+  expect_run(rules, [0xff], refusal("marks: it isn't UTF-8 text"))
+}
+
+test "a missing file or operand is refused" with scenarios {
+  scenarios.run(main, autostart: false, files: [("rules", rules)], () => {
+    expect run_command("rules marks") == refusal("marks: no such file or folder")
+    expect run_command("rules").exit_code == 2
+  })
+}
