@@ -74,3 +74,29 @@ test "a missing file or operand is refused" with scenarios {
     expect run_command("rules").exit_code == 2
   })
 }
+
+test "a damaged file is scored or refused, and never crashes the program" (
+  damages_rulebook: Bool,
+  position: u16,
+  new_byte: u8?,
+) with scenarios {
+  var rulebook_bytes = concat([rules, "element 2A: multiplier 1/3 base 3.30\nround total: floor"])
+  var marks_bytes = copy "competitor: Zoë\nelement 2A: -1 +2 1/2\ncomponent Style: 7.5 8 9".bytes
+  edit damaged = if damages_rulebook { rulebook_bytes } else { marks_bytes }
+  index = Int(position) % damaged.size
+  if new_byte is some(byte) { damaged[index] = byte } else { damaged.truncate(index) }
+
+  files = [("rules", rulebook_bytes[..]), ("marks", marks_bytes[..])]
+  scenarios.run(main, autostart: false, files: files, () => {
+    outcome = run_command("rules marks")
+    expected_code = if outcome.stdout.is_empty() {
+      2
+    } else if outcome.stdout.contains("Total: no score") {
+      1
+    } else {
+      0
+    }
+
+    expect outcome.exit_code == expected_code
+  })
+}

@@ -1,0 +1,150 @@
+#!/usr/bin/env python3
+"""Compares the built program's breakdowns with a plain model, on random and large competitions."""
+import math
+import os
+import random
+import re
+import subprocess
+from fractions import Fraction
+
+KINDS = ["element", "component"]
+STEPS = [f"{kind} {stage}" for kind in KINDS for stage in ["mean", "product", "score", "subtotal"]]
+STEPS.append("total")
+
+# Each of these picks between the two neighboring counts of hundredths.
+DIRECTIONS = {
+    "away-from-zero": lambda pair: max(pair, key=abs),
+    "toward-zero": lambda pair: min(pair, key=abs),
+    "ceiling": max,
+    "floor": min,
+    "even": lambda pair: min(pair, key=lambda count: count % 2),
+}
+MODES = [f"half-{way}" for way in DIRECTIONS] + [way for way in DIRECTIONS if way != "even"]
+
+# These are few, so that judges often tie, and they often lead to exact halves.
+NUMBERS = "-5 -1 -0.125 -0.005 0 0.5 1/2 1 1.005 2/3 -4/7 8.25 9.75 10".split()
+
+
+def rounded(value, mode):
+    exact = value * 100
+    pair = [math.floor(exact), math.ceil(exact)]
+    if mode.startswith("half-") and exact.denominator != 2:
+        return Fraction(min(pair, key=lambda count: abs(count - exact)), 100)
+    return Fraction(DIRECTIONS[mode.removeprefix("half-")](pair), 100)
+
+
+class Competition:
+    def __init__(self, rng, competitor_count, element_counts, panel_sizes):
+        self.lowest, self.highest = rng.randrange(3), rng.randrange(3)
+        self.modes = {step: rng.choice(MODES) for step in STEPS if rng.random() < 0.4}
+        self.rules = {  # (kind, multiplier, base)
+            "Jump": ("element", rng.choice(NUMBERS), rng.choice(NUMBERS)),
+            "Spin": ("element", rng.choice(NUMBERS), None),
+            "Skills": ("component", rng.choice(NUMBERS), None),
+            "Style": ("component", rng.choice(NUMBERS), None),
+        }
+        self.routines = []
+        for _ in range(competitor_count):
+            names = rng.choices(["Jump", "Spin"], k=rng.choice(element_counts)) + ["Skills", "Style"]
+            rng.shuffle(names)
+            self.routines.append([(name, rng.choices(NUMBERS, k=rng.choice(panel_sizes))) for name in names])
+
+    def write_files(self):
+        with open("rulebook", "w") as file:
+            print(f"drop lowest: {self.lowest}\ndrop highest: {self.highest}", file=file)
+            for name, (kind, multiplier, base) in self.rules.items():
+                print(f"{kind} {name}: multiplier {multiplier}", f"base {base}" if base else "", file=file)
+            for step, mode in self.modes.items():
+                print(f"round {step}: {mode}", file=file)
+        with open("marks", "w") as file:
+            for index, routine in enumerate(self.routines):
+                print(f"competitor: Skater {index}", file=file)
+                for name, marks in routine:
+                    print(f"{self.rules[name][0]} {name}:", *marks, file=file)
+
+    def settle(self, step, exact, shown):
+        """Returns the value that a step passes on, and adds the words for it to `shown`."""
+        value = rounded(exact, self.modes[step]) if step in self.modes else exact
+        shown += [value] if value == exact else [exact, "->", value]
+        return value
+
+    def score_item(self, name, marks, shown):
+        kind, multiplier, base = self.rules[name]
+        left = [Fraction(mark) for mark in marks]
+        if len(left) <= self.lowest + self.highest:
+            shown += left + ["no", "score"]
+            return None
+        low = [left.pop(left.index(min(left))) for _ in range(self.lowest)]
+        high = [left.pop(left.index(max(left))) for _ in range(self.highest)]
+        shown += [(mark,) for mark in low] + sorted(left) + [(mark,) for mark in reversed(high)]
+        mean = self.settle(f"{kind} mean", sum(left) / len(left), shown)
+        shown.append(Fraction(multiplier))
+        product = self.settle(f"{kind} product", mean * Fraction(multiplier), shown)
+        shown += [Fraction(base)] if base else []
+        return self.settle(f"{kind} score", product + Fraction(base or 0), shown)
+
+    def breakdown(self, routine):
+        """Returns the words of each line below the headings."""
+        rows, explanations, subtotals = [], [], []
+        for kind in KINDS:
+            scores = []
+            for name, marks in routine:
+                if self.rules[name][0] == kind:
+                    rows.append([name])
+                    scores.append(self.score_item(name, marks, rows[-1]))
+                    if scores[-1] is None:
+                        explanations.append(words(self.explanation(kind, name, len(marks))))
+            if scores:
+                rows.append([kind.title(), "subtotal"])
+                if None in scores:
+                    rows[-1] += ["no", "score"]
+                else:
+                    subtotals.append(self.settle(f"{kind} subtotal", sum(scores), rows[-1]))
+        if explanations:
+            return rows + explanations + [["Total:", "no", "score"]]
+        total = self.settle("total", sum(subtotals), [])
+        origin = [] if total == sum(subtotals) else ["rounded", "from", sum(subtotals)]
+        return rows + [["Total:", total] + origin]
+
+    def explanation(self, kind, name, count):
+        return (
+            f"No score for {kind} {name}: it has {count} mark{'' if count == 1 else 's'}, and needs "
+            f"{self.lowest + self.highest + 1} to leave one after dropping the {self.lowest} lowest "
+            f"and {self.highest} highest."
+        )
+
+
+def words(line):
+    """Splits a line into words. A number becomes a Fraction, and a dropped mark a tuple of one."""
+    found = []
+    for word in line.replace(",", "").split():
+        if preview := re.fullmatch(r"\((-?\d+\.\d{4})\.\.\.\)", word):
+            assert Fraction(preview[1]) * 10000 == math.trunc(found[-1] * 10000), line
+        elif re.fullmatch(r"\([-\d./]+\)", word):
+            found.append((Fraction(word[1:-1]),))
+        else:
+            found.append(Fraction(word) if re.fullmatch(r"[-\d./]+", word) else word)
+    return found
+
+
+def check(seed, competitor_count, element_counts, panel_sizes):
+    competition = Competition(random.Random(seed), competitor_count, element_counts, panel_sizes)
+    competition.write_files()
+    run = subprocess.run([os.environ["PROGRAM"], "rulebook", "marks"], capture_output=True, text=True)
+    blocks = run.stdout.split("\n\n")
+    assert len(blocks) == competitor_count, (seed, run.stderr)
+    for index, (block, routine) in enumerate(zip(blocks, competition.routines)):
+        name, _headings, *lines = block.splitlines()
+        assert name == f"Skater {index}", (seed, name)
+        expected = competition.breakdown(routine)
+        assert [words(line) for line in lines] == expected, f"seed {seed}:\n{block}\n{expected}"
+    assert run.returncode == (1 if "no score" in run.stdout else 0), (seed, run.returncode)
+
+
+for seed in range(300):
+    check(seed, competitor_count=4, element_counts=range(4), panel_sizes=[0, 2, 3, 4] + [5, 6, 7, 8, 9] * 3)
+
+# Nothing limits the input's size, so these go far past a real competition in each direction.
+check(1, competitor_count=1000, element_counts=[12], panel_sizes=[9])
+check(2, competitor_count=1, element_counts=[10_000], panel_sizes=range(5, 15))
+check(3, competitor_count=1, element_counts=[1], panel_sizes=[20_000])
