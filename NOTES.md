@@ -24,3 +24,19 @@
 6. The number that's printed is the number that was worked out.
 7. A line that can't be understood is reported with its file and line, and never skipped or guessed
    at.
+
+## Other rules that a user would notice
+- An element may be marked any number of times for one competitor, and each counts. A component may
+  be marked only once.
+- Panels may differ in size from one item to the next. The same numbers of marks are dropped from
+  each.
+- Marks, multipliers and base values have no range, and may be negative.
+- A competitor with no items at all gets no total, rather than 0.00.
+- A competitor can't be listed twice, even in different case or spacing. An item's name has to match
+  the rulebook's in case, and can't contain a colon.
+- A rulebook can't state the same thing twice, even if the two lines agree.
+- There's no mode called `half-up`, since people disagree about where it takes a negative value.
+- A `#` starts a comment only at the start of a line.
+- Only the first mistake in the files is reported.
+- A breakdown lists elements before components, each in the order of the marks file.
+- Control characters in a name are printed as U+FFFD.

@@ -1,3 +1,116 @@
 # panelscore
 
-Turns judges' marks into competition scores, using trimmed means and exact fractions.
+Turns judges' marks into competition scores. For each element and component it drops the highest
+and lowest marks, averages the rest, applies the rulebook's multiplier and adds any base value. It
+works in exact fractions, and rounds to hundredths only where the rulebook says to.
+
+Build it with `stet release -o out/panelscore`, and give it a rulebook and a file of marks:
+
+```
+$ out/panelscore examples/rulebook.txt examples/marks.txt
+Ada Berg
+  Item                Marks (dropped)                Mean  Multiplier          Product  Base             Score
+  3Lz                 (1) 2 2 3 (3)                   7/3        0.59  413/300 -> 1.38  5.90              7.28
+  2A                  (-3) -2 -1 (-1)               -1.50        0.33  -0.495 -> -0.50  3.30              2.80
+  Element subtotal                                                                                       10.08
+  Skating skills      (8) 8.25 8.25 8.5 (9)  25/3 -> 8.33        1.67          13.9111        13.9111 -> 13.91
+  Component subtotal                                                                                     13.91
+  Total: 23.99
+
+Bo Chen
+  Item                Marks (dropped)              Mean  Multiplier  Product  Base             Score
+  3Lz                 1 2                                                                   no score
+  Element subtotal                                                                          no score
+  Skating skills      (7) 7 7 7.25 (7.5)  85/12 -> 7.08        1.67  11.8236        11.8236 -> 11.82
+  Component subtotal                                                                           11.82
+  No score for element 3Lz: it has 2 marks, and needs 3 to leave one after dropping the 1 lowest and 1 highest.
+  Total: no score
+panelscore: 1 competitor has no total
+```
+
+Marks are shown in rising order, with the dropped ones in parentheses. An arrow shows a value before
+and after rounding, and a value whose decimal never ends is shown as a fraction.
+
+It exits with 0 if everyone has a total, 1 if someone has none, 2 for a mistake in the command line
+or a file (and then prints no scores), and 3 if the output couldn't be written.
+
+## The files
+
+Both are UTF-8 text. Blank lines and lines that begin with `#` are skipped. A number is written like
+`3`, `-0.25` or `2/3`.
+
+The rulebook has to say how many marks to drop from each end, even if that's 0. Each item has a
+multiplier, and an element may have a base value after it.
+
+```
+drop lowest: 1
+drop highest: 1
+
+element 3Lz: multiplier 0.59 base 5.90
+element 2A: multiplier 0.33 base 3.30
+component Skating skills: multiplier 1.67
+
+round element product: half-away-from-zero
+round component mean: half-away-from-zero
+round component score: half-away-from-zero
+```
+
+A `round` line names a step, and how to round it. No other step is rounded, not even for printing.
+
+| Step | The value that's rounded |
+|-|-|
+| `element mean`, `component mean` | an item's trimmed mean |
+| `element product`, `component product` | that times the multiplier |
+| `element score`, `component score` | that plus any base value |
+| `element subtotal`, `component subtotal` | the sum of a competitor's scores of that kind |
+| `total` | the sum of both subtotals |
+
+A mode that begins with `half` goes to the nearest hundredth, and says where an exact half goes.
+
+| Mode | 0.121 | 0.125 | 0.135 | -0.125 | -0.129 |
+|-|-|-|-|-|-|
+| `half-away-from-zero` | 0.12 | 0.13 | 0.14 | -0.13 | -0.13 |
+| `half-toward-zero` | 0.12 | 0.12 | 0.13 | -0.12 | -0.13 |
+| `half-ceiling` | 0.12 | 0.13 | 0.14 | -0.12 | -0.13 |
+| `half-floor` | 0.12 | 0.12 | 0.13 | -0.13 | -0.13 |
+| `half-even` | 0.12 | 0.12 | 0.14 | -0.12 | -0.13 |
+| `away-from-zero` | 0.13 | 0.13 | 0.14 | -0.13 | -0.13 |
+| `toward-zero` | 0.12 | 0.12 | 0.13 | -0.12 | -0.12 |
+| `ceiling` | 0.13 | 0.13 | 0.14 | -0.12 | -0.12 |
+| `floor` | 0.12 | 0.12 | 0.13 | -0.13 | -0.13 |
+
+The marks file lists each competitor, and then their items, named as in the rulebook. If a judge
+gave no mark, leave it out.
+
+```
+competitor: Ada Berg
+element 3Lz: 2 3 1 3 2
+element 2A: -1 -2 -1 -3
+component Skating skills: 8.25 8.5 8 8.25 9
+
+# Only two judges marked this jump.
+competitor: Bo Chen
+element 3Lz: 1 2
+component Skating skills: 7 7.25 7.5 7 7
+```
+
+## What's proved, and what isn't
+
+These are proved, for any rules and marks once they've been read:
+
+- Exactly the stated numbers of marks are dropped, even when judges tie, and the mean is the exact
+  average of all the rest. Before any rounding, it lies within the range of the marks that were kept.
+- An item's score is its mean times its multiplier, plus any base value. A total adds up each of the
+  competitor's items once. Nothing is lost in the arithmetic.
+- A value is rounded at the steps that the rulebook names, in the mode that it names, and nowhere
+  else. One rounding never puts a lower value above a higher one.
+- An item has no score exactly when no mark would be left to average. A competitor has a total
+  exactly when they have at least one item, and every item has a score.
+
+Two things are checked on every call rather than proved, and the program stops if either is wrong:
+that the marks were sorted properly, so that the dropped ones are the extremes, and that reducing a
+fraction left no remainder.
+
+Reading the two files (which includes noticing a missing component), printing the numbers and
+explanations, and the exit codes are only tested. test/model.py compares every printed figure with a
+separate model's, on random competitions and very large ones.
