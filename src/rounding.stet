@@ -87,8 +87,11 @@ pub proof fn rounding_keeps_order(
   require rounds_to_hundredths(low, mode, low_count), rounds_to_hundredths(high, mode, high_count)
   claim low_count <= high_count
 
+  // Put both values over one denominator, which doesn't change how either rounds.
   rounds_alike_when_scaled(low, high.bottom, mode, low_count)
-  rounds_alike_when_scaled(high, low.bottom, mode, high_count)
+  rounds_alike_when_scaled(high, low.bottom, mode, high_count)  // likewise
+
+  // Then only their numerators have to be compared.
   keeps_order_over_one_denominator(
     low.top * high.bottom,
     high.top * low.bottom,
