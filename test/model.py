@@ -3,7 +3,6 @@
 import math
 import os
 import random
-import re
 import subprocess
 from fractions import Fraction
 
@@ -31,6 +30,30 @@ def rounded(value, mode):
     if mode.startswith("half-") and exact.denominator != 2:
         return Fraction(min(pair, key=lambda count: abs(count - exact)), 100)
     return Fraction(DIRECTIONS[mode.removeprefix("half-")](pair), 100)
+
+
+def decimal(count, places):
+    """Writes a count of units that each stand for 1 in the last place."""
+    whole, part = divmod(abs(count), 10**places)
+    return ("-" if count < 0 else "") + str(whole) + (f".{part:0{places}}" if places else "")
+
+
+def written(value, min_places=2):
+    """Returns the one way that a breakdown may write this value."""
+    rest, places = value.denominator, 0
+    while (factor := math.gcd(rest, 10)) > 1:
+        rest, places = rest // factor, places + 1
+    if rest > 1:
+        return f"{value.numerator}/{value.denominator}"
+    places = max(places, min_places)
+    return decimal(int(value * 10**places), places)
+
+
+def preview(value):
+    """Returns the words that follow a total whose decimal never ends."""
+    if "/" not in written(value):
+        return ""
+    return f" ({'-' if value < 0 else ''}{decimal(int(abs(value) * 10000), 4)}...)"
 
 
 class Competition:
@@ -65,22 +88,24 @@ class Competition:
     def settle(self, step, exact, shown):
         """Returns the value that a step passes on, and adds the words for it to `shown`."""
         value = rounded(exact, self.modes[step]) if step in self.modes else exact
-        shown += [value] if value == exact else [exact, "->", value]
+        shown += [written(value)] if value == exact else [written(exact), "->", written(value)]
         return value
 
     def score_item(self, name, marks, shown):
         kind, multiplier, base = self.rules[name]
         left = [Fraction(mark) for mark in marks]
         if len(left) <= self.lowest + self.highest:
-            shown += left + ["no", "score"]
+            shown += [written(mark, 0) for mark in left] + ["no", "score"]
             return None
         low = [left.pop(left.index(min(left))) for _ in range(self.lowest)]
         high = [left.pop(left.index(max(left))) for _ in range(self.highest)]
-        shown += [(mark,) for mark in low] + sorted(left) + [(mark,) for mark in reversed(high)]
+        shown += [f"({written(mark, 0)})" for mark in low]
+        shown += [written(mark, 0) for mark in sorted(left)]
+        shown += [f"({written(mark, 0)})" for mark in reversed(high)]
         mean = self.settle(f"{kind} mean", sum(left) / len(left), shown)
-        shown.append(Fraction(multiplier))
+        shown.append(written(Fraction(multiplier)))
         product = self.settle(f"{kind} product", mean * Fraction(multiplier), shown)
-        shown += [Fraction(base)] if base else []
+        shown += [written(Fraction(base))] if base else []
         return self.settle(f"{kind} score", product + Fraction(base or 0), shown)
 
     def breakdown(self, routine):
@@ -93,7 +118,7 @@ class Competition:
                     rows.append([name])
                     scores.append(self.score_item(name, marks, rows[-1]))
                     if scores[-1] is None:
-                        explanations.append(words(self.explanation(kind, name, len(marks))))
+                        explanations.append(self.explanation(kind, name, len(marks)).split())
             if scores:
                 rows.append([kind.title(), "subtotal"])
                 if None in scores:
@@ -103,8 +128,8 @@ class Competition:
         if explanations:
             return rows + explanations + [["Total:", "no", "score"]]
         total = self.settle("total", sum(subtotals), [])
-        origin = [] if total == sum(subtotals) else ["rounded", "from", sum(subtotals)]
-        return rows + [["Total:", total] + origin]
+        origin = "" if total == sum(subtotals) else f", rounded from {written(sum(subtotals))}"
+        return rows + [f"Total: {written(total)}{preview(total)}{origin}".split()]
 
     def explanation(self, kind, name, count):
         return (
@@ -114,31 +139,22 @@ class Competition:
         )
 
 
-def words(line):
-    """Splits a line into words. A number becomes a Fraction, and a dropped mark a tuple of one."""
-    found = []
-    for word in line.replace(",", "").split():
-        if preview := re.fullmatch(r"\((-?\d+\.\d{4})\.\.\.\)", word):
-            assert Fraction(preview[1]) * 10000 == math.trunc(found[-1] * 10000), line
-        elif re.fullmatch(r"\([-\d./]+\)", word):
-            found.append((Fraction(word[1:-1]),))
-        else:
-            found.append(Fraction(word) if re.fullmatch(r"[-\d./]+", word) else word)
-    return found
-
-
 def check(seed, competitor_count, element_counts, panel_sizes):
     competition = Competition(random.Random(seed), competitor_count, element_counts, panel_sizes)
     competition.write_files()
     run = subprocess.run([os.environ["PROGRAM"], "rulebook", "marks"], capture_output=True, text=True)
     blocks = run.stdout.split("\n\n")
     assert len(blocks) == competitor_count, (seed, run.stderr)
+    unscored = 0
     for index, (block, routine) in enumerate(zip(blocks, competition.routines)):
         name, _headings, *lines = block.splitlines()
         assert name == f"Skater {index}", (seed, name)
         expected = competition.breakdown(routine)
-        assert [words(line) for line in lines] == expected, f"seed {seed}:\n{block}\n{expected}"
-    assert run.returncode == (1 if "no score" in run.stdout else 0), (seed, run.returncode)
+        assert [line.split() for line in lines] == expected, f"seed {seed}:\n{block}\n{expected}"
+        unscored += expected[-1] == ["Total:", "no", "score"]
+    subject = "1 competitor has" if unscored == 1 else f"{unscored} competitors have"
+    ending = (1, f"panelscore: {subject} no total\n") if unscored else (0, "")
+    assert (run.returncode, run.stderr) == ending, (seed, run.returncode, run.stderr)
 
 
 for seed in range(300):
