@@ -4,7 +4,10 @@ import math
 import os
 import random
 import subprocess
+import sys
 from fractions import Fraction
+
+sys.set_int_max_str_digits(0)
 
 KINDS = ["element", "component"]
 STEPS = [f"{kind} {stage}" for kind in KINDS for stage in ["mean", "product", "score", "subtotal"]]
@@ -22,6 +25,44 @@ MODES = [f"half-{way}" for way in DIRECTIONS] + [way for way in DIRECTIONS if wa
 
 # These are few, so that judges often tie, and they often lead to exact halves.
 NUMBERS = "-5 -1 -0.125 -0.005 0 0.5 1/2 1 1.005 2/3 -4/7 8.25 9.75 10".split()
+
+
+def short_number(rng):
+    return rng.choice(NUMBERS)
+
+
+def long_number(rng, max_digits=60):
+    """Returns a whole number, a decimal or a fraction. It may have needless zeros or a plus sign."""
+
+    def digits():
+        return "".join(rng.choices(rng.choice(["0123456789", "09"]), k=rng.randint(1, max_digits)))
+
+    ending = rng.choice(["", f".{digits()}", f".{digits()}", f"/{digits()}{rng.randint(1, 9)}"])
+    return rng.choice(["", "-", "+"]) + digits() + ending
+
+
+def huge_number(rng):
+    """These often pass 5,000 digits, where the big-number library's parser stops by default."""
+    return long_number(rng, max_digits=6000)
+
+
+def near_miss(rng):
+    """Returns a hair more or less than a short number, so that a late digit decides a tie or a half."""
+    hair = Fraction(rng.choice([-1, 0, 1]), rng.choice([3, 10]) ** rng.randint(15, 80))
+    return written(Fraction(short_number(rng)) + hair)
+
+
+def word_edge(rng):
+    """Returns a number whose parts are close to the limits of a machine's integers and floats."""
+
+    def edge():
+        return 2 ** rng.choice([31, 32, 53, 63, 64, 127, 128]) + rng.randint(-2, 2)
+
+    return rng.choice(["", "-"]) + rng.choice([f"{edge()}", f"{edge()}/{edge()}", f"6/{edge()}"])
+
+
+def any_number(rng):
+    return rng.choice([short_number, long_number, near_miss, word_edge])(rng)
 
 
 def rounded(value, mode):
@@ -57,20 +98,21 @@ def preview(value):
 
 
 class Competition:
-    def __init__(self, rng, competitor_count, element_counts, panel_sizes):
+    def __init__(self, rng, draw, competitor_count, element_counts, panel_sizes):
         self.lowest, self.highest = rng.randrange(3), rng.randrange(3)
         self.modes = {step: rng.choice(MODES) for step in STEPS if rng.random() < 0.4}
         self.rules = {  # (kind, multiplier, base)
-            "Jump": ("element", rng.choice(NUMBERS), rng.choice(NUMBERS)),
-            "Spin": ("element", rng.choice(NUMBERS), None),
-            "Skills": ("component", rng.choice(NUMBERS), None),
-            "Style": ("component", rng.choice(NUMBERS), None),
+            "Jump": ("element", draw(rng), draw(rng)),
+            "Spin": ("element", draw(rng), None),
+            "Skills": ("component", draw(rng), None),
+            "Style": ("component", draw(rng), None),
         }
         self.routines = []
         for _ in range(competitor_count):
             names = rng.choices(["Jump", "Spin"], k=rng.choice(element_counts)) + ["Skills", "Style"]
             rng.shuffle(names)
-            self.routines.append([(name, rng.choices(NUMBERS, k=rng.choice(panel_sizes))) for name in names])
+            panels = [[draw(rng) for _ in range(rng.choice(panel_sizes))] for _ in names]
+            self.routines.append(list(zip(names, panels)))
 
     def write_files(self):
         with open("rulebook", "w") as file:
@@ -139,28 +181,32 @@ class Competition:
         )
 
 
-def check(seed, competitor_count, element_counts, panel_sizes):
-    competition = Competition(random.Random(seed), competitor_count, element_counts, panel_sizes)
+def check(seed, draw, competitor_count, element_counts, panel_sizes):
+    competition = Competition(random.Random(seed), draw, competitor_count, element_counts, panel_sizes)
+    case = f"seed {seed} of {draw.__name__}"
     competition.write_files()
     run = subprocess.run([os.environ["PROGRAM"], "rulebook", "marks"], capture_output=True, text=True)
     blocks = run.stdout.split("\n\n")
-    assert len(blocks) == competitor_count, (seed, run.stderr)
+    assert len(blocks) == competitor_count, (case, run.stderr)
     unscored = 0
     for index, (block, routine) in enumerate(zip(blocks, competition.routines)):
         name, _headings, *lines = block.splitlines()
-        assert name == f"Skater {index}", (seed, name)
+        assert name == f"Skater {index}", (case, name)
         expected = competition.breakdown(routine)
-        assert [line.split() for line in lines] == expected, f"seed {seed}:\n{block}\n{expected}"
+        assert [line.split() for line in lines] == expected, f"{case}:\n{block}\n{expected}"
         unscored += expected[-1] == ["Total:", "no", "score"]
     subject = "1 competitor has" if unscored == 1 else f"{unscored} competitors have"
     ending = (1, f"panelscore: {subject} no total\n") if unscored else (0, "")
-    assert (run.returncode, run.stderr) == ending, (seed, run.returncode, run.stderr)
+    assert (run.returncode, run.stderr) == ending, (case, run.returncode, run.stderr)
 
 
-for seed in range(300):
-    check(seed, competitor_count=4, element_counts=range(4), panel_sizes=[0, 2, 3, 4] + [5, 6, 7, 8, 9] * 3)
+PANEL_SIZES = [0, 2, 3, 4] + [5, 6, 7, 8, 9] * 3
+for draw, runs in [(short_number, 300), (long_number, 60), (near_miss, 60), (word_edge, 60), (any_number, 60)]:
+    for seed in range(runs):
+        check(seed, draw, competitor_count=4, element_counts=range(4), panel_sizes=PANEL_SIZES)
 
 # Nothing limits the input's size, so these go far past a real competition in each direction.
-check(1, competitor_count=1000, element_counts=[12], panel_sizes=[9])
-check(2, competitor_count=1, element_counts=[10_000], panel_sizes=range(5, 15))
-check(3, competitor_count=1, element_counts=[1], panel_sizes=[20_000])
+check(1, short_number, competitor_count=1000, element_counts=[12], panel_sizes=[9])
+check(2, short_number, competitor_count=1, element_counts=[10_000], panel_sizes=range(5, 15))
+check(3, short_number, competitor_count=1, element_counts=[1], panel_sizes=[20_000])
+check(4, huge_number, competitor_count=1, element_counts=[2], panel_sizes=[5])
