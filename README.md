@@ -106,10 +106,10 @@ These are proved, for any rules and marks once they've been read:
   else. One rounding never puts a lower value above a higher one.
 - An item has no score exactly when no mark would be left to average. A competitor has a total
   exactly when they have at least one item, and every item has a score.
+- Every fraction is in lowest terms, so two that are the same number are stored alike.
 
-Two things are checked on every call rather than proved, and the program stops if either is wrong:
-that the marks were sorted properly, so that the dropped ones are the extremes, and that reducing a
-fraction left no remainder.
+One thing is checked on every call rather than proved, and the program stops if it's wrong: that the
+marks were sorted properly, so that the dropped ones are the extremes.
 
 Reading the two files (which includes noticing a missing component), printing the numbers and
 explanations, and the exit codes are only tested. test/model.py compares every printed figure with a

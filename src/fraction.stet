@@ -1,5 +1,6 @@
 // Exact fractions of any size.
 import big { Integer }
+import ./divisors { divides, gcd }
 
 // The value of a fraction, for claims. Its arithmetic is the schoolbook kind, with no reducing.
 pub spec data Ratio { top: Int, bottom: Int } where bottom > 0
@@ -26,9 +27,11 @@ pub spec fn exact_sum(terms: [Fraction]) -> Ratio {
   exact_sum(terms[..terms.size - 1]).plus(last.value())
 }
 
-// A fraction is kept in lowest terms.
 pub type Fraction { pub readonly numerator: Integer, pub readonly denominator: Integer }
   claim @denominator.value() > 0
+
+  // It's in lowest terms.
+  claim gcd(@numerator.magnitude.value(), @denominator.value()) == 1
 
 pub spec fn Fraction.value(self) -> Ratio {
   Ratio { top: @numerator.value(), bottom: @denominator.value() }
@@ -38,17 +41,50 @@ pub fn Fraction.new(numerator: Integer, denominator: Integer) -> Fraction {
   require denominator.sign() > 0
   claim result.value().equals(Ratio { top: numerator.value(), bottom: denominator.value() })
 
-  common = numerator.magnitude.gcd(denominator.magnitude).to_integer()
-  Fraction { numerator: cancel(numerator, common), denominator: cancel(denominator, common) }
+  common = divisors.greatest_common(numerator.magnitude, denominator.magnitude).to_integer()
+  proof divisors.gcd_has_the_common_divisors(
+    numerator.magnitude.value(),
+    denominator.value(),
+    common.value(),
+  )
+  top = cancel(numerator, common)
+  bottom = cancel(denominator, common)
+  prove top.magnitude.value() * common.value() == numerator.magnitude.value()
+  proof divisors.gcd_scales(top.magnitude.value(), bottom.value(), common.value())
+  Fraction { numerator: top, denominator: bottom }
 }
 
-// The library's gcd isn't proved, so this makes sure that it leaves no remainder.
 fn cancel(number: Integer, factor: Integer) -> Integer {
+  proved require divides(factor.value(), number.magnitude.value())
   claim result.value() * factor.value() == number.value()
 
   division = number.div_rem_floor(factor) else panic("a common factor isn't zero")
-  if not division.remainder.is_zero() { panic("a common factor leaves no remainder") }
   division.quotient
+}
+
+// There's one way to store each value, so `==` tells whether two fractions are the same number.
+pub proof fn Fraction.equals_by_value(self, other: Fraction) {
+  claim (self == other) == @value().equals(other.value())
+
+  if @value().equals(other.value()) {
+    // The cross products are equal, so taking the gcd with both denominators gives each of them.
+    divisors.gcd_scales(
+      @numerator.magnitude.value(),
+      @denominator.value(),
+      other.denominator.value(),
+    )
+    divisors.gcd_scales(
+      other.numerator.magnitude.value(),
+      other.denominator.value(),
+      @denominator.value(),
+    )
+    prove @numerator.magnitude.value() * other.denominator.value()
+      == other.numerator.magnitude.value() * @denominator.value()
+    prove @denominator.value() == other.denominator.value()
+  }
+
+  @numerator.equals_by_value(other.numerator)
+  @denominator.equals_by_value(other.denominator)
 }
 
 pub fn Fraction.zero() -> Fraction {
