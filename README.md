@@ -98,8 +98,9 @@ component Skating skills: 7 7.25 7.5 7 7
 
 These are proved, for any rules and marks once they've been read:
 
-- Exactly the stated numbers of marks are dropped, even when judges tie, and the mean is the exact
-  average of all the rest. Before any rounding, it lies within the range of the marks that were kept.
+- Exactly the stated numbers of marks are dropped, even when judges tie, and they're the lowest and
+  the highest. The mean is the exact average of all the rest. Before any rounding, it lies within the
+  range of the marks that were kept.
 - An item's score is its mean times its multiplier, plus any base value. A total adds up each of the
   competitor's items once. Nothing is lost in the arithmetic.
 - A value is rounded at the steps that the rulebook names, in the mode that it names, and nowhere
@@ -107,9 +108,6 @@ These are proved, for any rules and marks once they've been read:
 - An item has no score exactly when no mark would be left to average. A competitor has a total
   exactly when they have at least one item, and every item has a score.
 - Every fraction is in lowest terms, so two that are the same number are stored alike.
-
-One thing is checked on every call rather than proved, and the program stops if it's wrong: that the
-marks were sorted properly, so that the dropped ones are the extremes.
 
 Reading the two files (which includes noticing a missing component), printing the numbers and
 explanations, and the exit codes are only tested. test/model.py compares every printed figure with a

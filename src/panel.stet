@@ -4,8 +4,11 @@ import ./fraction { Fraction, Ratio, exact_sum }
 // How many marks to drop from each end.
 pub data Trim { lowest: Size, highest: Size }
 
-// Each list is in rising order.
 pub data Panel { lowest: List<Fraction>, kept: List<Fraction>, highest: List<Fraction> }
+
+pub spec fn is_rising(marks: [Fraction]) -> Bool {
+  marks.sorted((a, b) => a.value().is_below(b.value()))
+}
 
 pub spec fn none_above(lower: [Fraction], higher: [Fraction]) -> Bool {
   every low in lower {
@@ -16,6 +19,7 @@ pub spec fn none_above(lower: [Fraction], higher: [Fraction]) -> Bool {
 // Whether this is what's left when `marks` are trimmed.
 pub spec fn Panel.is_trim_of(self, marks: [Fraction], trim: Trim) -> Bool {
   is_permutation(@lowest + @kept + @highest, marks)
+    and is_rising(@lowest + @kept + @highest)
     and @lowest.size == trim.lowest
     and @highest.size == trim.highest
     and @kept.size > 0
@@ -32,32 +36,66 @@ pub fn Trim.apply(self, marks: [Fraction]) -> Panel? {
   claim if result is some(panel) { panel.is_trim_of(marks, self) }
 
   if marks.size < @marks_needed() { return none }
-  sorted = in_rising_order(marks)
-  kept_end = sorted.size - @highest
-  Panel { lowest: sorted[..@lowest], kept: sorted[@lowest..kept_end], highest: sorted[kept_end..] }
+  var sorted = in_rising_order(marks)
+  highest = sorted.split_off(sorted.size - @highest)
+  kept = sorted.split_off(@lowest)
+  Panel { lowest: sorted, kept, highest }
 }
 
-// The sort only promises an order if its comparison is proved to return, which one that multiplies
-// big integers isn't. So this checks the order.
-fn in_rising_order(marks: [Fraction]) -> List<Fraction> {
-  claim is_permutation(result, marks) and is_rising(result)
+// A merge sort. std's sort only promises an order if its comparison is proved to return, which one
+// that multiplies big integers isn't.
+fn in_rising_order(take marks: List<Fraction>) -> List<Fraction> {
+  claim is_permutation(result, old marks) and is_rising(result)
 
-  var sorted = copy marks
-  sorted.sort_with((a, b) => a.is_below(b))
-  for at in 1..sorted.size {
-    invariant is_rising(sorted[..min(at, sorted.size)])
+  if marks.size < 2 { return marks }
+  second_half = marks.split_off(marks.size / 2)
+  merge(in_rising_order(marks), in_rising_order(second_half))
+}
 
-    if sorted[at].is_below(sorted[at - 1]) { panic("the marks were sorted") }
-    prove every earlier in 0..at { not sorted[at].value().is_below(sorted[earlier].value()) } by {
-      order_is_transitive(sorted[earlier].value(), sorted[at - 1].value(), sorted[at].value())
-    }
+fn merge(take first: List<Fraction>, take second: List<Fraction>) -> List<Fraction> {
+  proved require is_rising(first), is_rising(second)
+  claim is_permutation(result, old first + old second) and is_rising(result)
+
+  var falling = List<Fraction>()
+  falling.reserve(first.size + second.size)
+  while take_highest(edit first, edit second) is some(mark) {
+    invariant is_permutation(first + second + falling, old first + old second)
+    invariant is_rising(first), is_rising(second), is_rising(falling.reversed())
+    invariant none_above(first, falling), none_above(second, falling)
+
+    falling.push(mark)
   }
 
-  sorted
+  falling.reverse()
+  falling
 }
 
-spec fn is_rising(marks: [Fraction]) -> Bool {
-  marks.sorted((a, b) => a.value().is_below(b.value()))
+// Removes the highest mark that's in either list. Returns none if both are empty.
+fn take_highest(edit first: List<Fraction>, edit second: List<Fraction>) -> Fraction? {
+  proved require is_rising(first), is_rising(second)
+  claim is_rising(first), is_rising(second)
+  claim match result {
+    some(mark) => is_permutation(first + second + [mark], old first + old second)
+      and none_above(first, [mark])
+      and none_above(second, [mark])
+    none =>
+      (old first).is_empty() and (old second).is_empty() and first.is_empty() and second.is_empty()
+  }
+
+  a = first.last() else return second.pop()
+  b = second.last() else return first.pop()
+  prove every mark in first + second {
+    if b.value().is_below(a.value()) {
+      not a.value().is_below(mark.value())
+    } else {
+      not b.value().is_below(mark.value())
+    }
+  } by {
+    order_is_transitive(mark.value(), a.value(), b.value())
+    order_is_transitive(mark.value(), b.value(), a.value())
+  }
+
+  if b.is_below(a) { first.pop() } else { second.pop() }
 }
 
 proof fn order_is_transitive(a: Ratio, b: Ratio, c: Ratio) {
