@@ -96,7 +96,7 @@ component Skating skills: 7 7.25 7.5 7 7
 
 ## What's proved, and what isn't
 
-These are proved, for any rules and marks once they've been read:
+These are proved, for any rules and marks:
 
 - Exactly the stated numbers of marks are dropped, even when judges tie, and they're the lowest and
   the highest. The mean is the exact average of all the rest. Before any rounding, it lies within the
@@ -108,7 +108,9 @@ These are proved, for any rules and marks once they've been read:
 - An item has no score exactly when no mark would be left to average. A competitor has a total
   exactly when they have at least one item, and every item has a score.
 - Every fraction is in lowest terms, so two that are the same number are stored alike.
+- A word is read as a number exactly when it's a whole number, a decimal or a fraction, and it gets
+  exactly the value that's written, however long it is.
 
-Reading the two files (which includes noticing a missing component), printing the numbers and
+The rest of reading the two files (which includes noticing a missing component), printing the numbers and
 explanations, and the exit codes are only tested. test/model.py compares every printed figure with a
 separate model's, on random competitions and very large ones.

@@ -2,11 +2,15 @@
 import big { Integer, Nat }
 import system
 import ./fraction { Fraction }
+import ./notation { meaning, spells, unsigned_meaning }
 
 const preview_places = 4
 
 // Reads a number such as 3, -0.25 or +2/3.
 pub fn read(text: Str) -> Fraction? {
+  claim (result is none) == (meaning(text) is none)
+  claim if result is some(number) { spells(text, number) }
+
   is_negative = text.starts_with("-")
   unsigned = if is_negative { text.trim_prefix("-") } else { text.trim_prefix("+") }
   (numerator, denominator) = try read_unsigned(unsigned)
@@ -16,9 +20,16 @@ pub fn read(text: Str) -> Fraction? {
 
 // Returns the numerator and the denominator.
 fn read_unsigned(text: Str) -> (Nat, Nat)? {
+  claim match unsigned_meaning(text) {
+    some(meant) =>
+      result is some((top, bottom)) and top.value() == meant.top and bottom.value() == meant.bottom
+    none => if result is some((_, bottom)) { bottom.value() == 0 }
+  }
+
   if text.cut('/') is (top, some(bottom)) { return (try read_digits(top), try read_digits(bottom)) }
   (whole, some(places)) = text.cut('.') else return (try read_digits(text), Nat.from_u64(1))
   if whole.is_empty() or places.is_empty() { return none }
+  proof notation.digits_join(whole, places)
   (try read_digits("{whole}{places}"), power_of_ten(places.size))
 }
 
