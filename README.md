@@ -110,7 +110,8 @@ These are proved, for any rules and marks:
 - Every fraction is in lowest terms, so two that are the same number are stored alike.
 - A word is read as a number exactly when it's a whole number, a decimal or a fraction, and it gets
   exactly the value that's written, however long it is.
+- A number is written as a decimal or a fraction with exactly its value, and reads back the same.
 
-The rest of reading the two files (which includes noticing a missing component), printing the numbers and
+The rest of reading the two files (which includes noticing a missing component), laying out the numbers and
 explanations, and the exit codes are only tested. test/model.py compares every printed figure with a
 separate model's, on random competitions and very large ones.

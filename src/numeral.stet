@@ -1,8 +1,11 @@
 // Reads fractions from text and writes them as text. Neither direction rounds.
-import big { Integer, Nat }
+import big { Integer, Nat, power }
 import system
-import ./fraction { Fraction }
-import ./notation { meaning, spells, unsigned_meaning }
+import ./fraction { Fraction, Ratio }
+import ./notation {
+  base_ten, decimal_value, is_digits, meaning, only_digits, signed, spells, spells_with_preview,
+  unsigned_meaning,
+}
 
 const preview_places = 4
 
@@ -40,38 +43,105 @@ fn power_of_ten(exponent: Size) -> Nat { Nat.from_u64(10).pow(exponent) }
 // Writes a decimal with at least `min_places` places, or a fraction such as 7/3 if the decimal
 // would never end.
 pub fn write(value: Fraction, min_places: Size) -> Text {
-  exact_decimal(value, min_places) else "{value.numerator}/{value.denominator}"
+  claim spells(result, value)
+
+  exact_decimal(value, min_places) else as_fraction(value)
+}
+
+// Nothing is lost on the way out and back in, so no two numbers are written alike.
+pub proof fn reads_back(value: Fraction, min_places: Size) {
+  claim if read(write(value, min_places)) returns again { again == value }
+
+  if read(write(value, min_places)) is some(again) { again.equals_by_value(value) }
 }
 
 // Does what `write` does, and follows a fraction with the start of its decimal: 7/3 (2.3333...).
 pub fn write_with_preview(value: Fraction, min_places: Size) -> Text {
-  exact_decimal(value, min_places)
-    else "{write(value, min_places)} ({expand(value, preview_places).text}...)"
+  claim spells_with_preview(result, value)
+
+  if exact_decimal(value, min_places) is some(text) { return text }
+  preview = expand(value, preview_places)
+  "{as_fraction(value)} ({join_decimal(value.numerator.negative, preview.whole, preview.places)}...)"
+}
+
+fn as_fraction(value: Fraction) -> Text {
+  claim spells(result, value)
+
+  top = value.numerator.magnitude
+  unsigned = "{top.decimal()}/{value.denominator.magnitude.decimal()}"
+  proof decimal_back(top.value())
+  proof decimal_back(value.denominator.value())
+  prove unsigned_meaning(unsigned) == without_sign(value)
+  with_sign(value.numerator.negative, unsigned)
 }
 
 fn exact_decimal(value: Fraction, min_places: Size) -> Text? {
-  // A decimal that ends needs no more places than its denominator has bits.
-  places = max(value.denominator.magnitude.bit_length(), min_places)
-  decimal = expand(value, places)
-  if not decimal.is_complete { return none }
+  claim if result is some(text) { spells(text, value) }
 
-  var end = decimal.text.size
-  shortest = end - (places - min_places)
-  while end > shortest and decimal.text[end - 1] == '0' { end -= 1 }
-  decimal.text[..end].trim_suffix(".")
+  // A decimal that ends needs no more places than its denominator has bits.
+  Expansion { whole, places, is_complete } =
+    expand(value, max(value.denominator.magnitude.bit_length(), min_places))
+  if not is_complete { return none }
+
+  var end = places.size
+  while end > min_places and places[end - 1] == '0' {
+    invariant 0 <= end <= places.size
+    invariant decimal_value(whole, places[..end]).equals(without_sign(value))
+
+    proof notation.last_zero_adds_nothing(whole, places[..end], without_sign(value))
+    end -= 1
+  }
+
+  join_decimal(value.numerator.negative, whole, places[..end])
 }
 
-type Expansion { text: Text, is_complete: Bool }
+spec fn without_sign(value: Fraction) -> Ratio {
+  Ratio { top: value.numerator.magnitude.value(), bottom: value.denominator.value() }
+}
 
-// Writes a decimal as far as the given place.
-fn expand(value: Fraction, places: Size) -> Expansion {
-  scaled = value.numerator.magnitude.mul(power_of_ten(places))
+// The digits before and after the point, with no sign.
+type Expansion { whole: Text, places: Text, is_complete: Bool }
+
+// Works out a decimal as far as the given place.
+fn expand(value: Fraction, place_count: Size) -> Expansion {
+  spec exact = without_sign(value)
+  spec found = decimal_value(result.whole, result.places)
+  claim is_digits(result.whole) and only_digits(result.places) and result.places.size == place_count
+  claim found.top == exact.top * power(10, place_count) / exact.bottom
+  claim result.is_complete == found.equals(exact)
+
+  scaled = value.numerator.magnitude.mul(power_of_ten(place_count))
   division = scaled.div_rem(value.denominator.magnitude) else panic("a denominator isn't zero")
-  digits = division.quotient.decimal().pad_start(places + 1, '0')
-  point = digits.size - places
-  sign = if value.numerator.negative { "-" } else { "" }
+  digits = padded_digits(division.quotient, place_count + 1)
+  point = digits.size - place_count
+  proof notation.digits_join(digits[..point], digits[point..])
   Expansion {
-    text: "{sign}{digits[..point]}.{digits[point..]}",
+    whole: digits[..point],
+    places: digits[point..],
     is_complete: division.remainder.is_zero(),
   }
+}
+
+fn padded_digits(number: Nat, width: Int) -> Text {
+  claim is_digits(result) and result.size >= width and base_ten(result) == number.value()
+
+  digits = number.decimal()
+  proof decimal_back(number.value())
+  spec zeros = repeated_byte('0', width - digits.char_count())
+  proof notation.zeros_are_zero(zeros)
+  proof notation.digits_join(zeros, digits)
+  digits.pad_start(width, '0')
+}
+
+fn join_decimal(is_negative: Bool, whole: Str, places: Str) -> Text {
+  proved require is_digits(whole), only_digits(places)
+  claim meaning(result) == signed(is_negative, decimal_value(whole, places))
+
+  with_sign(is_negative, if places.is_empty() { "{whole}" } else { "{whole}.{places}" })
+}
+
+fn with_sign(is_negative: Bool, unsigned: Str) -> Text {
+  claim if unsigned_meaning(unsigned) is some(size) { meaning(result) == signed(is_negative, size) }
+
+  if is_negative { "-{unsigned}" } else { unsigned }
 }

@@ -39,3 +39,10 @@ test "a long number keeps every digit" {
   text = "-{"123".repeat(2000)}.{"0".repeat(100)}1"
   expect read(text).map(value => write(value, 2)) == text
 }
+
+test "a decimal that ends is written as one, with no needless zeros" (twos: u8, fives: u8) {
+  denominator = Integer.from_int(2).pow(twos).mul(Integer.from_int(5).pow(fives))
+  (whole, places) = write(Fraction(Integer.from_int(3), denominator), 2).cut('.')
+  expect whole.parse_digits(10) is not none
+  expect places?.size == max(Int(max(twos, fives)), 2)
+}
