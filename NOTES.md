@@ -38,5 +38,6 @@
 - There's no mode called `half-up`, since people disagree about where it takes a negative value.
 - A `#` starts a comment only at the start of a line.
 - Only the first mistake in the files is reported.
-- A breakdown lists elements before components, each in the order of the marks file.
+- A breakdown lists elements before components, each in the order of the marks file. Missing
+  components come last, in the rulebook's order.
 - Control characters in a name are printed as U+FFFD.

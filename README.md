@@ -107,11 +107,13 @@ These are proved, for any rules and marks:
   else. One rounding never puts a lower value above a higher one.
 - An item has no score exactly when no mark would be left to average. A competitor has a total
   exactly when they have at least one item, and every item has a score.
+- Each item is scored with the rulebook's own multiplier and base value. Nobody gets a total unless
+  it counts each of the rulebook's components exactly once.
 - Every fraction is in lowest terms, so two that are the same number are stored alike.
 - A word is read as a number exactly when it's a whole number, a decimal or a fraction, and it gets
   exactly the value that's written, however long it is.
 - A number is written as a decimal or a fraction with exactly its value, and reads back the same.
 
-The rest of reading the two files (which includes noticing a missing component), laying out the numbers and
+The rest of reading the two files, laying out the numbers and
 explanations, and the exit codes are only tested. test/model.py compares every printed figure with a
 separate model's, on random competitions and very large ones.

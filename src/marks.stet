@@ -6,13 +6,42 @@ import ./rulebook { Item, ItemRule, Kind, Rulebook }
 
 pub data MarkedItem { item: Item, rule: ItemRule, marks: List<Fraction> }
 
-// An element may be here any number of times. Each of the rulebook's components is here once, with
-// no marks if the file has no line for it.
+// An element may be here any number of times. A component has no marks if the file has no line for
+// it.
 pub data Competitor { name: Text, items: List<MarkedItem> }
 
+// Whether each item has the rulebook's own multiplier and base value, and each of the rulebook's
+// components is here exactly once.
+pub spec fn Competitor.follows(self, rules: Rulebook) -> Bool {
+  @has_rules_from(rules) and every item, _ in rules.items {
+    if item.kind == :component { @times_listed(item) == 1 }
+  }
+}
+
+pub spec fn Competitor.has_rules_from(self, rules: Rulebook) -> Bool {
+  every marked in @items { rules.items.get(marked.item) == marked.rule }
+}
+
+pub spec fn Competitor.times_listed(self, item: Item) -> Int {
+  @items.count(marked => marked.item == item)
+}
+
+// The same as `follows`, except that components may still be missing.
+spec fn Competitor.follows_so_far(self, rules: Rulebook) -> Bool {
+  @has_rules_from(rules) and every item, _ in rules.items {
+    if item.kind == :component { @times_listed(item) <= 1 }
+  }
+}
+
 pub fn parse(text: Str, rules: Rulebook) -> List<Competitor> {
+  claim if succeeds {
+    every competitor in result { competitor.follows(rules) }
+  }
+
   var competitors = List<Competitor>(), name_keys = Set<Text>()
   lines.each_entry(text, entry => {
+    invariant every competitor in competitors { competitor.follows_so_far(rules) }
+
     if entry.keyword == "competitor" {
       name = read_name(entry)
       if not name_keys.add(unicode.name_key(name)) {
@@ -36,7 +65,13 @@ pub fn parse(text: Str, rules: Rulebook) -> List<Competitor> {
     fail Mistake { message: "there's no line such as 'competitor: NAME'" }
   }
 
-  add_missing_components(edit competitors, rules)
+  for at, edit competitor in competitors {
+    invariant every done in competitors[..at] { done.follows(rules) }
+    invariant every later in competitors[at..] { later.follows_so_far(rules) }
+
+    competitor.add_missing_components(rules)
+  }
+
   competitors
 }
 
@@ -51,6 +86,8 @@ fn read_name(entry: Entry) -> Text {
 }
 
 fn read_marked_item(entry: Entry, rules: Rulebook) -> MarkedItem {
+  claim if succeeds { rules.items.get(result.item) == result.rule }
+
   kind = Kind.from_name(entry.keyword)
     else fail entry.mistake("expected competitor, element or component, not '{entry.keyword}'")
   item = rulebook.read_item(kind, entry)
@@ -59,11 +96,29 @@ fn read_marked_item(entry: Entry, rules: Rulebook) -> MarkedItem {
   MarkedItem { item, rule, marks: unicode.words(entry.value).map(word => entry.read_number(word)) }
 }
 
-fn add_missing_components(edit competitors: List<Competitor>, rules: Rulebook) {
+fn Competitor.add_missing_components(edit self, rules: Rulebook) {
+  proved require @follows_so_far(rules)
+  claim @follows(rules)
+
+  // Nothing that was read is changed, and no marks are made up.
+  claim @name == old @name and (old @items).is_prefix_of(@items)
+  claim every added in @items[(old @items).size..] {
+    added.item.kind == :component and added.marks.is_empty()
+  }
+
   for item, rule in rules.items {
-    if item.kind != :component { continue }
-    for edit competitor in competitors {
-      if not competitor.has(item) { competitor.items.push(MarkedItem { item, rule, marks: [] }) }
+    invariant @follows_so_far(rules)
+    invariant every done, _ in rules.items {
+      if done.kind == :component and not _rest.has(done) { @times_listed(done) == 1 }
+    }
+
+    invariant (old @items).is_prefix_of(@items)
+    invariant every added in @items[(old @items).size..] {
+      added.item.kind == :component and added.marks.is_empty()
+    }
+
+    if item.kind == :component and not @has(item) {
+      @items.push(MarkedItem { item, rule, marks: [] })
     }
   }
 }

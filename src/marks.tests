@@ -49,3 +49,12 @@ expect refusal("competitor: Ada\nelement 2A: 1 - 2")
 
 expect refusal("competitor: Ada\ncomponent Style: 7\ncomponent Style: 8")
   == "3: 'Ada' already has marks for component Style"
+
+test "every competitor gets each missing component once, with its own multiplier" {
+  three = rulebook.parse("{rules}\ncomponent Flow: multiplier 3\ncomponent Poise: multiplier 5")
+  competitors = parse("competitor: Ada\ncomponent Flow: 7\ncompetitor: Bo", three)
+  expect outline(competitors[0]) == ["Flow 1", "Style 0", "Poise 0"]
+  expect outline(competitors[1]) == ["Style 0", "Flow 0", "Poise 0"]
+  expect competitors[0].items.map(marked => marked.rule.multiplier)
+    == [ratio(3, 1), ratio(2, 1), ratio(5, 1)]
+}

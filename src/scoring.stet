@@ -3,7 +3,7 @@ import ./fraction { Fraction, Ratio, exact_sum }
 import ./marks { Competitor, MarkedItem }
 import ./panel { Panel }
 import ./rounding { rounds_to }
-import ./rulebook { Kind, Rulebook, Step }
+import ./rulebook { Item, ItemRule, Kind, Rulebook, Step }
 
 // What one step came to, before and after any rounding. Later steps use `value`.
 pub data Figure { exact: Fraction, value: Fraction }
@@ -77,6 +77,52 @@ pub spec fn Section.is_right(self, items: [MarkedItem], kind: Kind, rules: Ruleb
     }
 }
 
+pub spec fn Section.scores_once(self, item: Item, rule: ItemRule) -> Bool {
+  @rows.count(row => row.marked.item == item) == 1 and every row in @rows {
+    if row.marked.item == item { row.marked.rule == rule and row.working is not none }
+  }
+}
+
+proof fn rows_match_items(section: Section, items: [MarkedItem], kind: Kind, rules: Rulebook) {
+  require section.is_right(items, kind, rules)
+  claim every row in section.rows { items.has(row.marked) }
+  claim (section.subtotal is not none) == every marked in items {
+    if marked.item.kind == kind { marked.marks.size > rules.trim.lowest + rules.trim.highest }
+  }
+}
+
+proof fn component_is_scored_once(
+  section: Section,
+  competitor: Competitor,
+  item: Item,
+  rules: Rulebook,
+) {
+  require competitor.follows(rules), section.is_right(competitor.items, :component, rules)
+  claim if section.subtotal is not none
+      and item.kind == :component
+      and rules.items.get(item) is some(rule) {
+    section.scores_once(item, rule)
+  }
+
+  if item.kind == :component and rules.items.has(item) {
+    rows_match_items(section, competitor.items, :component, rules)
+    prove competitor.times_listed(item) == 1
+    filter_keeps_count(competitor.items, item)
+    map_keeps_count(section.rows, item)
+  }
+}
+
+proof fn filter_keeps_count(items: [MarkedItem], item: Item) {
+  require item.kind == :component
+  claim items.filter(marked => marked.item.kind == :component).count(marked => marked.item == item)
+    == items.count(marked => marked.item == item)
+}
+
+proof fn map_keeps_count(rows: [Row], item: Item) {
+  claim rows.map(row => row.marked).count(marked => marked.item == item)
+    == rows.count(row => row.marked.item == item)
+}
+
 fn score_section(items: [MarkedItem], kind: Kind, rules: Rulebook) -> Section {
   claim result.is_right(items, kind, rules)
 
@@ -87,6 +133,7 @@ fn score_section(items: [MarkedItem], kind: Kind, rules: Rulebook) -> Section {
 }
 
 pub fn score_competitor(competitor: Competitor, rules: Rulebook) -> Scorecard {
+  proved require competitor.follows(rules)
   claim result.name == competitor.name
   claim result.elements.is_right(competitor.items, :element, rules)
   claim result.components.is_right(competitor.items, :component, rules)
@@ -102,8 +149,25 @@ pub fn score_competitor(competitor: Competitor, rules: Rulebook) -> Scorecard {
       marked.marks.size > rules.trim.lowest + rules.trim.highest
     })
 
+  // A total counts each of the rulebook's components once, at the rulebook's own multiplier.
+  claim if result.total is not none {
+    every item, rule in rules.items {
+      if item.kind == :component { result.components.scores_once(item, rule) }
+    }
+  }
+
   elements = score_section(competitor.items, :element, rules)
   components = score_section(competitor.items, :component, rules)
+  proof rows_match_items(elements, competitor.items, :element, rules)
+  proof rows_match_items(components, competitor.items, :component, rules)
+  prove every item, rule in rules.items {
+    if item.kind == :component and components.subtotal is not none {
+      components.scores_once(item, rule)
+    }
+  } by {
+    component_is_scored_once(components, competitor, item, rules)
+  }
+
   total: Figure? = match (elements.subtotal, components.subtotal) {
     (some(first), some(second)) if not competitor.items.is_empty() =>
       settle(first.value.plus(second.value), :total, rules)

@@ -110,6 +110,8 @@ class Competition:
         self.routines = []
         for _ in range(competitor_count):
             names = rng.choices(["Jump", "Spin"], k=rng.choice(element_counts)) + ["Skills", "Style"]
+            if competitor_count > 1 and rng.random() < 0.1:  # A line goes missing.
+                names.remove(rng.choice(names))
             rng.shuffle(names)
             panels = [[draw(rng) for _ in range(rng.choice(panel_sizes))] for _ in names]
             self.routines.append(list(zip(names, panels)))
@@ -152,6 +154,8 @@ class Competition:
 
     def breakdown(self, routine):
         """Returns the words of each line below the headings."""
+        missing = [name for name in ["Skills", "Style"] if name not in dict(routine)]
+        routine = routine + [(name, []) for name in missing]
         rows, explanations, subtotals = [], [], []
         for kind in KINDS:
             scores = []
