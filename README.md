@@ -113,7 +113,9 @@ These are proved, for any rules and marks:
 - A word is read as a number exactly when it's a whole number, a decimal or a fraction, and it gets
   exactly the value that's written, however long it is.
 - A number is written as a decimal or a fraction with exactly its value, and reads back the same.
+- Each cell of a breakdown holds the number that belongs under its heading, and the last line holds
+  the total. There's an arrow exactly when rounding changed a number.
 
-The rest of reading the two files, laying out the numbers and
+The rest of reading the two files, lining up the cells, the
 explanations, and the exit codes are only tested. test/model.py compares every printed figure with a
 separate model's, on random competitions and very large ones.

@@ -3,6 +3,7 @@ import printf
 import unicode
 import ./fraction { Fraction }
 import ./marks { MarkedItem }
+import ./layout { shows_card, shows_figure, shows_panel, shows_row, shows_section, shows_total }
 import ./numeral
 import ./panel { Panel, Trim }
 import ./scoring { Figure, Row, Scorecard, Section }
@@ -14,10 +15,12 @@ const headings: List<Text> = [
 ]
 
 pub fn render(card: Scorecard, trim: Trim) -> Text {
-  var grid: List<List<Text>> = [headings]
-  grid.append(section_cells(card.elements, "Element subtotal"))
-  grid.append(section_cells(card.components, "Component subtotal"))
+  claim before unicode.format_table(grid, _) { shows_card(grid, card) }
+  claim any total: Text {
+    shows_total(total, card.total) and result.bytes.ends_with("\n  Total: " + total.bytes + "\n")
+  }
 
+  grid = card_cells(card)
   var body = List<Text>()
   if grid.size > 1 {
     for line in unicode.format_table(grid, [:left, :left, :right, :right, :right, :right, :right])
@@ -32,14 +35,29 @@ pub fn render(card: Scorecard, trim: Trim) -> Text {
     if row.working is none { body.push(explain_short_panel(row.marked, trim)) }
   }
 
-  body.push("Total: {total_text(card.total)}")
-
   var text = "{printf.replace_control_chars(card.name)}\n"
-  for line in body { text.add("  {line}\n") }
+  for line in body {
+    invariant text.bytes.last() == '\n'
+
+    text.add("  {line}\n")
+  }
+
+  text.add("  Total: {total_text(card.total)}\n")
   text
 }
 
+fn card_cells(card: Scorecard) -> List<List<Text>> {
+  claim shows_card(result, card)
+
+  var grid: List<List<Text>> = [headings]
+  grid.append(section_cells(card.elements, "Element subtotal"))
+  grid.append(section_cells(card.components, "Component subtotal"))
+  grid
+}
+
 fn section_cells(section: Section, label: Str) -> List<List<Text>> {
+  claim shows_section(result, section, label)
+
   if section.rows.is_empty() { return [] }
   var grid = section.rows.map(row_cells)
   grid.push(score_only_cells(label, "", section.subtotal))
@@ -47,6 +65,8 @@ fn section_cells(section: Section, label: Str) -> List<List<Text>> {
 }
 
 fn row_cells(row: Row) -> List<Text> {
+  claim shows_row(result, row)
+
   MarkedItem { item, rule, marks: given } = row.marked
   working =
     row.working else return score_only_cells(item.name, given.map(mark_text).join(" "), none)
@@ -66,6 +86,8 @@ fn score_only_cells(label: Str, marks_text: Str, score: Figure?) -> List<Text> {
 }
 
 fn panel_text(trimmed: Panel) -> Text {
+  claim shows_panel(result, trimmed)
+
   words = trimmed.lowest.map(dropped_text)
     + trimmed.kept.map(mark_text)
     + trimmed.highest.map(dropped_text)
@@ -77,12 +99,18 @@ fn dropped_text(mark: Fraction) -> Text { "({mark_text(mark)})" }
 fn score_text(score: Fraction) -> Text { numeral.write(score, score_places) }
 
 fn figure_text(figure: Figure) -> Text {
+  claim shows_figure(result, figure)
+
+  proof figure.value.equals_by_value(figure.exact)
   if figure.value == figure.exact { return score_text(figure.value) }
   "{score_text(figure.exact)} -> {score_text(figure.value)}"
 }
 
 fn total_text(total: Figure?) -> Text {
+  claim shows_total(result, total)
+
   figure = total else return "no score"
+  proof figure.value.equals_by_value(figure.exact)
   text = numeral.write_with_preview(figure.value, score_places)
   if figure.value == figure.exact {
     text

@@ -60,3 +60,12 @@ test "a name can't send commands to the terminal" {
   text = rendered("{rules_text}component \u{1b}[2J: multiplier 1", "competitor: \u{1b}[2J")
   expect not text.contains("\u{1b}")
 }
+
+test "rounding that changes nothing shows no arrow" {
+  text = rendered(
+    "{rules_text}round component score: floor\nround total: ceiling",
+    "competitor: Ada\ncomponent Style: 0 14/2 7.250 9 9",
+  )
+  expect not text.contains("->")
+  expect text.ends_with("\n  Total: 14.25\n")
+}
