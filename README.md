@@ -32,7 +32,8 @@ Marks are shown in rising order, with the dropped ones in parentheses. An arrow 
 and after rounding, and a value whose decimal never ends is shown as a fraction.
 
 It exits with 0 if everyone has a total, 1 if someone has none, 2 for a mistake in the command line
-or a file (and then prints no scores), and 3 if the output couldn't be written.
+or a file (and then prints no scores), and 3 if the output couldn't be written. If a pipe's reader
+stops early, as `head` does, it exits quietly with 141.
 
 ## The files
 
@@ -115,7 +116,9 @@ These are proved, for any rules and marks:
 - A number is written as a decimal or a fraction with exactly its value, and reads back the same.
 - Each cell of a breakdown holds the number that belongs under its heading, and the last line holds
   the total. There's an arrow exactly when rounding changed a number.
+- If all the output is written, it's each competitor's breakdown, once and in order. The exit code is
+  then 0 if everyone has a total, and 1 if not.
 
 The rest of reading the two files, lining up the cells, the
-explanations, and the exit codes are only tested. test/model.py compares every printed figure with a
+explanations, and the other exit codes are only tested. test/model.py compares every printed figure with a
 separate model's, on random competitions and very large ones.

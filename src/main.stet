@@ -3,9 +3,9 @@ import cli
 import io
 import system
 import ./lines { Mistake }
-import ./marks
+import ./marks { Competitor }
 import ./report
-import ./rulebook
+import ./rulebook { Rulebook }
 import ./scoring
 
 const exit_unscored = 1
@@ -34,13 +34,41 @@ fn load<T: Owned>(file: cli.File, parse: fn(Str) -> T fails Mistake) -> T {
 fn print_scores(options: Options) -> Int {
   rules = load(options.rulebook_file, text => rulebook.parse(text))
   competitors = load(options.marks_file, text => marks.parse(text, rules))
+  print_breakdowns(competitors, rules)
+}
+
+type Breakdown { text: Text, has_total: Bool }
+
+fn break_down(competitor: Competitor, rules: Rulebook) -> Breakdown {
+  proved require competitor.follows(rules)
+  claim result.text == report.render(scoring.score_competitor(competitor, rules), rules.trim)
+  claim result.has_total == competitor.can_be_totaled(rules.trim)
+
+  card = scoring.score_competitor(competitor, rules)
+  Breakdown { text: report.render(card, rules.trim), has_total: card.total is not none }
+}
+
+fn print_breakdowns(competitors: [Competitor], rules: Rulebook) -> Int {
+  proved require every competitor in competitors { competitor.follows(rules) }
+  claim if succeeds {
+    result == competitors.count(competitor => not competitor.can_be_totaled(rules.trim))
+  }
+
+  // It prints each competitor's own breakdown, once and in order, and nothing else.
+  claim if succeeds {
+    io.printed() == range_list(0, competitors.size).flat_map(index => {
+      gap = if index > 0 { "\n" } else { "" }
+      gap.bytes + break_down(competitors[index], rules).text.bytes
+    })
+  }
+
   var unscored = 0
   io.with_stdout(print => {
     for index, competitor in competitors {
-      card = scoring.score_competitor(competitor, rules)
-      if card.total is none { unscored += 1 }
+      breakdown = break_down(competitor, rules)
+      if not breakdown.has_total { unscored += 1 }
       if index > 0 { print("\n") }
-      print(report.render(card, rules.trim))
+      print(breakdown.text)
     }
   })
 
@@ -52,6 +80,11 @@ fn complain(exit_code: u8, message: Str) -> u8 {
 }
 
 fn main() -> u8 {
+  // Once the breakdowns are printed, the exit code says whether anyone has no total.
+  claim every print_breakdowns returned count {
+    result == if count == 0 { 0 } else { 1 }
+  }
+
   options = cli.read<Options>("panelscore") catch e { return cli.report(e) }
   unscored = print_scores(options) catch e {
     return match e {

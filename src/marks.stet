@@ -2,6 +2,7 @@
 import unicode
 import ./fraction { Fraction }
 import ./lines { Entry, Mistake }
+import ./panel { Trim }
 import ./rulebook { Item, ItemRule, Kind, Rulebook }
 
 pub data MarkedItem { item: Item, rule: ItemRule, marks: List<Fraction> }
@@ -24,6 +25,10 @@ pub spec fn Competitor.has_rules_from(self, rules: Rulebook) -> Bool {
 
 pub spec fn Competitor.times_listed(self, item: Item) -> Int {
   @items.count(marked => marked.item == item)
+}
+
+pub spec fn Competitor.can_be_totaled(self, trim: Trim) -> Bool {
+  @items.size > 0 and every marked in @items { marked.marks.size > trim.lowest + trim.highest }
 }
 
 // The same as `follows`, except that components may still be missing.

@@ -144,10 +144,7 @@ pub fn score_competitor(competitor: Competitor, rules: Rulebook) -> Scorecard {
   }
 
   // No total leaves an item out, and nobody whose panels were all large enough goes without one.
-  claim (result.total is not none)
-    == (competitor.items.size > 0 and every marked in competitor.items {
-      marked.marks.size > rules.trim.lowest + rules.trim.highest
-    })
+  claim (result.total is not none) == competitor.can_be_totaled(rules.trim)
 
   // A total counts each of the rulebook's components once, at the rulebook's own multiplier.
   claim if result.total is not none {
