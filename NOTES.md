@@ -37,6 +37,8 @@
 - A rulebook can't state the same thing twice, even if the two lines agree.
 - There's no mode called `half-up`, since people disagree about where it takes a negative value.
 - A `#` starts a comment only at the start of a line.
+- A line ends with LF, CR or both. One that has another kind of line break inside it, such as U+2028
+  or a form feed, is refused, even if it's a comment.
 - Only the first mistake in the files is reported.
 - A breakdown lists elements before components, each in the order of the marks file. Missing
   components come last, in the rulebook's order.

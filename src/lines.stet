@@ -14,9 +14,20 @@ pub fn each_entry<E>(text: Str, handle: fn(Entry) fails E) {
   // A lone CR ends a line too, or else a comment could hide the line after it.
   for index, padded in text.replace("\r\n", "\n").replace("\r", "\n").lines() {
     line = unicode.trim(padded)
+    line_number = index + 1
+    if has_unusual_line_break(line) {
+      fail Mistake { line_number, message: "this line has an unusual line break inside it" }
+    }
+
     if line.is_empty() or line.starts_with("#") { continue }
-    handle(read_entry(line, index + 1))
+    handle(read_entry(line, line_number))
   }
+}
+
+// Some editors show these as the end of a line and some don't, so what follows one could be lost in
+// a comment or a name.
+fn has_unusual_line_break(line: Str) -> Bool {
+  line.chars.any(c => c is '\u{b}' | '\u{c}' | '\u{85}' | '\u{2028}' | '\u{2029}')
 }
 
 fn read_entry(line: Str, line_number: Int) -> Entry {

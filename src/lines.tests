@@ -17,3 +17,20 @@ test "comments and blank lines are skipped but counted, however lines end" {
   text = ["# a: 1", "b: 2", " ", "  # c", "d:"].join(each("\n", "\r\n", "\r"))
   expect entries(text).map(entry => entry.line_number) == [2, 5]
 }
+
+// An editor may show any of these as the end of a line.
+fn unusual_line_break() -> Str { each("\u{b}", "\u{c}", "\u{85}", "\u{2028}", "\u{2029}") }
+
+test "a comment or a name can't swallow what looks like the next line" {
+  text = "a: 1\n{each("# a jump", "competitor: Ada")}{unusual_line_break()}element 2A: 1 2 3"
+  expect entries(text) fails Mistake {
+    line_number: 2,
+    message: "this line has an unusual line break inside it",
+  }
+}
+
+test "an unusual line break at either end of a line is just space" {
+  space = unusual_line_break()
+  expect entries("{space}\n{space}a: 1{space}")
+    == [Entry { line_number: 2, keyword: "a", name: "", value: "1" }]
+}
