@@ -1,6 +1,7 @@
 // The layout that both input files share: lines of the form `KEYWORD NAME: VALUE`.
 import unicode
 import ./fraction { Fraction }
+import ./notation { meaning, spells }
 import ./numeral
 
 // The name may be empty. If it has several words, they have one space between them.
@@ -45,5 +46,8 @@ pub fn Entry.mistake(self, message: Str) -> Mistake {
 
 // Reads a number that's written on this entry's line.
 pub fn Entry.read_number(self, word: Str) -> Fraction {
+  claim succeeds == (meaning(word) is not none)
+  claim if succeeds { spells(word, result) }
+
   numeral.read(word) else fail @mistake("'{word}' isn't a number such as 3, -0.25 or 2/3")
 }

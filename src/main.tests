@@ -64,6 +64,33 @@ test "a mistake in the rulebook names that file" with scenarios {
   expect_run("drop lowest: 1", "", refusal("rules: there's no line such as 'drop highest: 1'"))
 }
 
+test "a bad line is reported with its file and line, wherever it is" with scenarios {
+  var rulebook_lines: List<Str> = [
+    "# rules",
+    "drop lowest: 0",
+    "",
+    "drop highest: 0",
+    "element 2A: multiplier 1",
+  ]
+  var marks_lines: List<Str> = ["competitor: Ada", "", "element 2A: 1", "# next", "competitor: Bo"]
+  name = each("rules", "marks")
+  edit damaged = if name == "rules" { rulebook_lines } else { marks_lines }
+  index = each(0..=damaged.size)
+  damaged.insert(
+    index,
+    each("element 2A 1", "elements 2A: 1", "element 2A: 1 x", ": 1", "round: 1"),
+  )
+
+  rulebook_text = rulebook_lines.join("\n")
+  marks_text = marks_lines.join("\r\n")
+  files = [("rules", rulebook_text.bytes), ("marks", marks_text.bytes)]
+  scenarios.run(main, autostart: false, files: files, () => {
+    outcome = run_command("rules marks")
+    expect outcome.exit_code == 2 and outcome.stdout == ""
+    expect outcome.stderr.starts_with("panelscore: {name}:{index + 1}: ")
+  })
+}
+
 test "a file has to be UTF-8" with scenarios {
   expect_run(rules, [0xff], refusal("marks: it isn't UTF-8 text"))
 }

@@ -2,6 +2,7 @@
 import unicode
 import ./fraction { Fraction }
 import ./lines { Entry, Mistake }
+import ./notation { spells }
 import ./panel { Trim }
 import ./rulebook { Item, ItemRule, Kind, Rulebook }
 
@@ -92,6 +93,15 @@ fn read_name(entry: Entry) -> Text {
 
 fn read_marked_item(entry: Entry, rules: Rulebook) -> MarkedItem {
   claim if succeeds { rules.items.get(result.item) == result.rule }
+  claim if succeeds {
+    result.item.kind.name == entry.keyword and result.item.name == entry.name
+  }
+
+  // Each word after the colon is one mark.
+  spec words = unicode.words(entry.value)
+  claim if succeeds {
+    result.marks.size == words.size and every at, word in words { spells(word, result.marks[at]) }
+  }
 
   kind = Kind.from_name(entry.keyword)
     else fail entry.mistake("expected competitor, element or component, not '{entry.keyword}'")

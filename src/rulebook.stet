@@ -2,6 +2,7 @@
 import unicode
 import ./fraction { Fraction }
 import ./lines { Entry, Mistake }
+import ./notation { spells }
 import ./panel { Trim }
 import ./rounding { Mode }
 
@@ -105,6 +106,20 @@ pub fn read_item(kind: Kind, entry: Entry) -> Item {
 }
 
 fn read_item_rule(kind: Kind, entry: Entry) -> ItemRule {
+  // Each number is the one that's written after its name, and only an element has a base value.
+  spec words = unicode.words(entry.value)
+  claim if succeeds {
+    words.size >= 2 and words[0] == "multiplier" and spells(words[1], result.multiplier)
+  }
+
+  claim if succeeds {
+    match result.base {
+      some(base) =>
+        kind == :element and words.size == 4 and words[2] == "base" and spells(words[3], base)
+      none => words.size == 2
+    }
+  }
+
   match unicode.words(entry.value) {
     ["multiplier", multiplier] => ItemRule { multiplier: entry.read_number(multiplier), base: none }
     ["multiplier", multiplier, "base", base] if kind == :element => ItemRule {
