@@ -16,33 +16,45 @@ const headings: List<Text> = [
 
 pub fn render(card: Scorecard, trim: Trim) -> Text {
   claim before unicode.format_table(grid, _) { shows_card(grid, card) }
+
+  // After the table, each item that has no score is explained, and then comes the total.
   claim any total: Text {
-    shows_total(total, card.total) and result.bytes.ends_with("\n  Total: " + total.bytes + "\n")
+    shows_total(total, card.total)
+      and result.bytes.ends_with(
+        "\n" + explanations(card, trim).bytes + "  Total: " + total.bytes + "\n"
+      )
   }
+
+  name = printf.replace_control_chars(card.name)
+  "{name}\n{table_text(card)}{explanations(card, trim)}  Total: {total_text(card.total)}\n"
+}
+
+fn table_text(card: Scorecard) -> Text {
+  claim result.is_empty() or result.bytes.last() == '\n'
 
   grid = card_cells(card)
-  var body = List<Text>()
-  if grid.size > 1 {
-    for line in unicode.format_table(grid, [:left, :left, :right, :right, :right, :right, :right])
-        .lines() {
-      body.push(line)
-    }
-  } else {
-    body.push("No marks were given.")
-  }
-
-  for row in card.elements.rows + card.components.rows {
-    if row.working is none { body.push(explain_short_panel(row.marked, trim)) }
-  }
-
-  var text = "{printf.replace_control_chars(card.name)}\n"
-  for line in body {
-    invariant text.bytes.last() == '\n'
+  if grid.size == 1 { return "  No marks were given.\n" }
+  var text = ""
+  for line in unicode.format_table(grid, [:left, :left, :right, :right, :right, :right, :right])
+      .lines() {
+    invariant text.is_empty() or text.bytes.last() == '\n'
 
     text.add("  {line}\n")
   }
 
-  text.add("  Total: {total_text(card.total)}\n")
+  text
+}
+
+fn explanations(card: Scorecard, trim: Trim) -> Text {
+  claim result.bytes == (card.elements.rows + card.components.rows).flat_map(row => {
+    if row.working is none { "  " + explain_short_panel(row.marked, trim).bytes + "\n" } else { [] }
+  })
+
+  var text = ""
+  for row in card.elements.rows + card.components.rows {
+    if row.working is none { text.add("  {explain_short_panel(row.marked, trim)}\n") }
+  }
+
   text
 }
 
