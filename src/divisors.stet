@@ -50,11 +50,7 @@ fn greatest_common_if_small(first: Nat, second: Nat) -> Nat? {
   claim if result is some(common) { common.value() == gcd(first.value(), second.value()) }
 
   var a = try first.to_u64(), b = try second.to_u64()
-  while b != 0 {
-    invariant gcd(a, b) == gcd(first.value(), second.value())
-
-    a = replace(edit b, a % b)
-  }
+  while b != 0 { a = replace(edit b, a % b) }
 
   Nat.from_u64(a)
 }
@@ -100,6 +96,7 @@ fn guess_steps(a_lead: Lead, b_lead: Lead) -> (Combination, Combination) {
   var a = a_lead, first = Combination { a_times: 1, b_times: 0 }
   var b = b_lead, second = Combination { a_times: 0, b_times: 1 }
   while b.abs() >= 2 << (leading_bits / 2) {
+    // Each step only flips the determinant's sign.
     invariant is_reversible(first, second)
 
     quotient = a / b
@@ -141,6 +138,8 @@ proof fn reversible_steps_keep_gcd(
   gcd_divides_combination(next_a, next_b, sign * second.b_times, -sign * first.b_times, a)
   gcd_divides_combination(next_a, next_b, -sign * second.a_times, sign * first.a_times, b)
   gcd_has_the_common_divisors(next_a.magnitude.value(), next_b.magnitude.value(), gcd_of(a, b))
+
+  // Likewise the other way round.
   gcd_has_the_common_divisors(a.magnitude.value(), b.magnitude.value(), gcd_of(next_a, next_b))
 }
 
@@ -153,7 +152,6 @@ proof fn gcd_divides_combination(a: Integer, b: Integer, a_times: Int, b_times: 
   }
 
   gcd_has_the_common_divisors(a.magnitude.value(), b.magnitude.value(), gcd_of(a, b))
-  divides_combination(gcd_of(a, b), a.value(), b.value(), a_times, b_times)
 }
 
 // `gcd` earns its name: what divides it is exactly what divides both numbers.
@@ -165,7 +163,6 @@ pub proof fn gcd_has_the_common_divisors(a: Int, b: Int, divisor: Int) {
   if b > 0 {
     gcd_has_the_common_divisors(b, a % b, divisor)
     divides_combination(divisor, a, b, 1, -(a / b))
-    divides_combination(divisor, a % b, b, 1, a / b)
   }
 }
 
@@ -173,16 +170,6 @@ proof fn divides_combination(divisor: Int, a: Int, b: Int, a_times: Int, b_times
   claim if divides(divisor, a) and divides(divisor, b) {
     divides(divisor, a * a_times + b * b_times)
   }
-
-  if divides(divisor, a) and divides(divisor, b) {
-    prove a * a_times + b * b_times == (a / divisor * a_times + b / divisor * b_times) * divisor
-    divides_multiple(divisor, a / divisor * a_times + b / divisor * b_times)
-  }
-}
-
-proof fn divides_multiple(divisor: Int, times: Int) {
-  require divisor > 0
-  claim divides(divisor, times * divisor)
 }
 
 pub proof fn gcd_scales(a: Int, b: Int, factor: Int) {
@@ -190,8 +177,5 @@ pub proof fn gcd_scales(a: Int, b: Int, factor: Int) {
   decreases b
   claim gcd(a * factor, b * factor) == gcd(a, b) * factor
 
-  if b > 0 {
-    gcd_scales(b, a % b, factor)
-    division_is_unique(a * factor, b * factor, a / b, a % b * factor)
-  }
+  if b > 0 { gcd_scales(b, a % b, factor) }
 }

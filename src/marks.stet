@@ -73,7 +73,6 @@ pub fn parse(text: Str, rules: Rulebook) -> List<Competitor> {
 
   for at, edit competitor in competitors {
     invariant every done in competitors[..at] { done.follows(rules) }
-    invariant every later in competitors[at..] { later.follows_so_far(rules) }
 
     competitor.add_missing_components(rules)
   }
@@ -125,11 +124,6 @@ fn Competitor.add_missing_components(edit self, rules: Rulebook) {
     invariant @follows_so_far(rules)
     invariant every done, _ in rules.items {
       if done.kind == :component and not _rest.has(done) { @times_listed(done) == 1 }
-    }
-
-    invariant (old @items).is_prefix_of(@items)
-    invariant every added in @items[(old @items).size..] {
-      added.item.kind == :component and added.marks.is_empty()
     }
 
     if item.kind == :component and not @has(item) {

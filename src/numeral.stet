@@ -67,11 +67,7 @@ pub fn write_with_preview(value: Fraction, min_places: Size) -> Text {
 fn as_fraction(value: Fraction) -> Text {
   claim spells(result, value)
 
-  top = value.numerator.magnitude
-  unsigned = "{top.decimal()}/{value.denominator.magnitude.decimal()}"
-  proof decimal_back(top.value())
-  proof decimal_back(value.denominator.value())
-  prove unsigned_meaning(unsigned) == without_sign(value)
+  unsigned = "{value.numerator.magnitude.decimal()}/{value.denominator.magnitude.decimal()}"
   with_sign(value.numerator.negative, unsigned)
 }
 
@@ -85,7 +81,7 @@ fn exact_decimal(value: Fraction, min_places: Size) -> Text? {
 
   var end = places.size
   while end > min_places and places[end - 1] == '0' {
-    invariant 0 <= end <= places.size
+    // The digits that are left still have the whole value.
     invariant decimal_value(whole, places[..end]).equals(without_sign(value))
 
     proof notation.last_zero_adds_nothing(whole, places[..end], without_sign(value))
@@ -126,7 +122,6 @@ fn padded_digits(number: Nat, width: Int) -> Text {
   claim is_digits(result) and result.size >= width and base_ten(result) == number.value()
 
   digits = number.decimal()
-  proof decimal_back(number.value())
   spec zeros = repeated_byte('0', width - digits.char_count())
   proof notation.zeros_are_zero(zeros)
   proof notation.digits_join(zeros, digits)

@@ -90,16 +90,9 @@ fn take_highest(edit first: List<Fraction>, edit second: List<Fraction>) -> Frac
     } else {
       not b.value().is_below(mark.value())
     }
-  } by {
-    order_is_transitive(mark.value(), a.value(), b.value())
-    order_is_transitive(mark.value(), b.value(), a.value())
   }
 
   if b.is_below(a) { first.pop() } else { second.pop() }
-}
-
-proof fn order_is_transitive(a: Ratio, b: Ratio, c: Ratio) {
-  claim if not b.is_below(a) and not c.is_below(b) { not c.is_below(a) }
 }
 
 pub fn Panel.mean(self) -> Fraction {

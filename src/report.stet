@@ -37,8 +37,6 @@ fn table_text(card: Scorecard) -> Text {
   var text = ""
   for line in unicode.format_table(grid, [:left, :left, :right, :right, :right, :right, :right])
       .lines() {
-    invariant text.is_empty() or text.bytes.last() == '\n'
-
     text.add("  {line}\n")
   }
 

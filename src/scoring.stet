@@ -106,7 +106,6 @@ proof fn component_is_scored_once(
 
   if item.kind == :component and rules.items.has(item) {
     rows_match_items(section, competitor.items, :component, rules)
-    prove competitor.times_listed(item) == 1
     filter_keeps_count(competitor.items, item)
     map_keeps_count(section.rows, item)
   }
