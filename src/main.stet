@@ -32,6 +32,16 @@ fn load<T: Owned>(file: cli.File, parse: fn(Str) -> T fails Mistake) -> T {
 
 // Returns how many competitors got no total. Nothing is printed unless both files are valid.
 fn print_scores(options: Options) -> Int {
+  // It scores just what was read.
+  claim before print_breakdowns(competitors, rules) {
+    last rulebook.parse returned stated
+      and identical(rules, stated)
+      and last marks.parse returned marked
+      and competitors == marked
+  }
+
+  claim if succeeds { print_breakdowns.calls.size == 1 }
+
   rules = load(options.rulebook_file, text => rulebook.parse(text))
   competitors = load(options.marks_file, text => marks.parse(text, rules))
   print_breakdowns(competitors, rules)
