@@ -97,28 +97,50 @@ component Skating skills: 7 7.25 7.5 7 7
 
 ## What's proved, and what isn't
 
-These are proved, for any rules and marks:
+These are proved for numbers, panels and competitions of any size.
 
+**Reading**
+- A word counts as a number exactly when it's written like `3`, `-0.25` or `+2/3` and doesn't divide
+  by zero. It gets exactly the value that's written.
+- Each word after the colon in a line of marks becomes one mark. A multiplier or a base value is the
+  number that follows its name.
+- Every competitor gets each of the rulebook's components exactly once, and every item gets the
+  rulebook's own multiplier and base value.
+
+**Scoring,** for the rules and marks that were read
 - Exactly the stated numbers of marks are dropped, even when judges tie, and they're the lowest and
-  the highest. The mean is the exact average of all the rest. Before any rounding, it lies within the
-  range of the marks that were kept.
+  the highest. The mean is the exact average of all the rest. Before any rounding, it lies within
+  the range of the marks that were kept.
 - An item's score is its mean times its multiplier, plus any base value. A total adds up each of the
-  competitor's items once. Nothing is lost in the arithmetic.
+  competitor's items once. Nothing is lost in the arithmetic, and every fraction is in lowest terms.
 - A value is rounded at the steps that the rulebook names, in the mode that it names, and nowhere
   else. One rounding never puts a lower value above a higher one.
 - An item has no score exactly when no mark would be left to average. A competitor has a total
-  exactly when they have at least one item, and every item has a score.
-- Each item is scored with the rulebook's own multiplier and base value. Nobody gets a total unless
-  it counts each of the rulebook's components exactly once.
-- Every fraction is in lowest terms, so two that are the same number are stored alike.
-- A word is read as a number exactly when it's a whole number, a decimal or a fraction, and it gets
-  exactly the value that's written, however long it is.
-- A number is written as a decimal or a fraction with exactly its value, and reads back the same.
-- Each cell of a breakdown holds the number that belongs under its heading, and the last line holds
-  the total. There's an arrow exactly when rounding changed a number.
-- If all the output is written, it's each competitor's breakdown, once and in order. The exit code is
+  exactly when they have at least one item, and every item has a score. So no total leaves out one
+  of the rulebook's components.
+
+**Printing**
+- A number is written with exactly its value, and reads back the same. The preview after a total
+  such as `7/3 (2.3333...)` is its first four places.
+- Each cell of a breakdown's table holds the number that belongs under its heading. It has an arrow
+  exactly when rounding changed that number.
+- A breakdown ends with an explanation for each item that has no score, and then with the total.
+- Unless output is lost, each competitor's breakdown is printed once, in order. The exit code is
   then 0 if everyone has a total, and 1 if not.
 
-The rest of reading the two files, lining up the cells, the
-explanations, and the other exit codes are only tested. test/model.py compares every printed figure with a
-separate model's, on random competitions and very large ones.
+The proofs take the claims of Stet's standard and big-number libraries as given. They don't rule out
+a crash, such as running out of memory. That no divisor is zero, and that indexes and machine
+integers stay in range, is checked at run time wherever the compiler can't prove it.
+
+These are only tested:
+- Splitting the files into lines and words, and filing each line under the right competitor, item or
+  step. So it's only tested that no element's line is lost on the way in.
+- Reading the numbers to drop and the rounding modes, accepting every valid file, and reporting a
+  mistake with its file and line.
+- Lining the cells up into the printed table, and the wording of names and explanations.
+- Which way a number is written: as a decimal if it ends, and with at least two places for a score.
+- The other exit codes.
+
+test/model.py compares every word of each breakdown's rows and total with a separate model's, on
+random competitions and very large ones. Its numbers include long decimals, ones that are a hair
+from a tie or an exact half, and ones with thousands of digits.
