@@ -21,12 +21,18 @@ pub fn render(card: Scorecard, trim: Trim) -> Text {
   claim any total: Text {
     shows_total(total, card.total)
       and result.bytes.ends_with(
-        "\n" + explanations(card, trim).bytes + "  Total: " + total.bytes + "\n"
+        "\n"
+          + explanations(card.elements, trim).bytes
+          + explanations(card.components, trim).bytes
+          + "  Total: "
+          + total.bytes
+          + "\n"
       )
   }
 
   name = printf.replace_control_chars(card.name)
-  "{name}\n{table_text(card)}{explanations(card, trim)}  Total: {total_text(card.total)}\n"
+  explained = explanations(card.elements, trim) + explanations(card.components, trim)
+  "{name}\n{table_text(card)}{explained}  Total: {total_text(card.total)}\n"
 }
 
 fn table_text(card: Scorecard) -> Text {
@@ -43,13 +49,13 @@ fn table_text(card: Scorecard) -> Text {
   text
 }
 
-fn explanations(card: Scorecard, trim: Trim) -> Text {
-  claim result.bytes == (card.elements.rows + card.components.rows).flat_map(row => {
+fn explanations(section: Section, trim: Trim) -> Text {
+  claim result.bytes == section.rows.flat_map(row => {
     if row.working is none { "  " + explain_short_panel(row.marked, trim).bytes + "\n" } else { [] }
   })
 
   var text = ""
-  for row in card.elements.rows + card.components.rows {
+  for row in section.rows {
     if row.working is none { text.add("  {explain_short_panel(row.marked, trim)}\n") }
   }
 
