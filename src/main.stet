@@ -90,6 +90,9 @@ fn complain(exit_code: u8, message: Str) -> u8 {
 }
 
 fn main() -> u8 {
+  // Past the command line, 0 and 1 both mean that all the breakdowns were printed.
+  claim if result <= 1 { print_breakdowns returned _ or cli.report called }
+
   // Once the breakdowns are printed, the exit code says whether anyone has no total.
   claim every print_breakdowns returned count {
     result == if count == 0 { 0 } else { 1 }

@@ -40,6 +40,7 @@ spec fn Competitor.follows_so_far(self, rules: Rulebook) -> Bool {
 }
 
 pub fn parse(text: Str, rules: Rulebook) -> List<Competitor> {
+  claim if succeeds { result.size > 0 }
   claim if succeeds {
     every competitor in result { competitor.follows(rules) }
   }
