@@ -58,3 +58,13 @@ test "every competitor gets each missing component once, with its own multiplier
   expect competitors[0].items.map(marked => marked.rule.multiplier)
     == [ratio(3, 1), ratio(2, 1), ratio(5, 1)]
 }
+
+test "a zero-width space doesn't let a competitor be listed twice" {
+  expect refusal("competitor: Ada Berg\ncompetitor: Ada Berg\u{200b}").ends_with("is listed twice")
+}
+
+test "an item is found however its accent was typed" {
+  accented = rulebook.parse("{rules}\nelement Arri\u{e8}re: multiplier 7")
+  marked = parse("competitor: Ada\nelement Arrie\u{300}re: 1", accented)[0].items[0]
+  expect marked.rule.multiplier == ratio(7, 1)
+}

@@ -66,3 +66,8 @@ test "nothing can be stated twice" {
     each(("drop lowest", "1"), ("round total", "floor"), ("element 2A", "multiplier 1"))
   expect refusal("{key}: {value}\n{key}: {value}") == "2: '{key}' is stated twice"
 }
+
+test "a zero-width space doesn't give an element a second multiplier" {
+  expect refusal("element 2A: multiplier 1\nelement 2A\u{200b}: multiplier 2")
+    .ends_with("is stated twice")
+}
