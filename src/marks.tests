@@ -68,3 +68,69 @@ test "an item is found however its accent was typed" {
   marked = parse("competitor: Ada\nelement Arrie\u{300}re: 1", accented)[0].items[0]
   expect marked.rule.multiplier == ratio(7, 1)
 }
+
+// Each letter can be stored in two ways, which look the same.
+table Letter | usual: Str | other: Str {
+  e          | "e"        | "e"
+  acute      | "\u{e9}"   | "e\u{301}"
+  ring       | "\u{e5}"   | "a\u{30a}"
+  two_marks  | "\u{1ec7}" | "e\u{302}\u{323}"
+  hangul     | "\u{ae40}" | "\u{1100}\u{1175}\u{11b7}"
+  after_gap  | " z"       | "\u{a0}\tz"
+}
+
+table Hidden         | typed: Str {
+  nothing            | ""
+  soft_hyphen        | "\u{ad}"
+  zero_width_space   | "\u{200b}"
+  non_joiner         | "\u{200c}"
+  direction_mark     | "\u{200f}"
+  word_joiner        | "\u{2060}"
+  variation_selector | "\u{e0100}"
+  byte_order_mark    | "\u{feff}"
+}
+
+// One letter of a name, and what's hidden after each of its characters.
+data Keystroke { letter: Letter, is_usual: Bool, hidden: Hidden }
+
+fn as_seen(name: [Keystroke]) -> Text { "n{name.map(key => key.letter.usual).join("")}" }
+
+fn as_typed(name: [Keystroke]) -> Text {
+  var typed = "n"
+  for key in name {
+    for c in (if key.is_usual { key.letter.usual } else { key.letter.other }).chars {
+      typed.add("{c}{key.hidden.typed}")
+    }
+  }
+
+  typed
+}
+
+test "two names are one exactly when they look the same" (
+  name: List<Keystroke>,
+  other: List<Keystroke>,
+) {
+  second = each(as_seen(name), as_typed(other))
+  look_the_same = second == as_seen(name) or as_seen(other) == as_seen(name)
+  (a, b) = each((as_typed(name), second), (second, as_typed(name)))
+
+  listed = refusal("competitor: {a}\ncompetitor: {b}")
+  expect if look_the_same { listed.ends_with("is listed twice") } else { listed == "no mistake" }
+
+  kind = each("element", "component")
+  with_a = "{rules}\n{kind} {a}: multiplier 7"
+  stated = mistake_in(() => { _ = rulebook.parse("{with_a}\n{kind} {b}: multiplier 8") })
+  expect if look_the_same { stated.ends_with("is stated twice") } else { stated == "no mistake" }
+
+  marked = "competitor: Ada\n{kind} {b}: 1"
+  if look_the_same {
+    expect parse(marked, rulebook.parse(with_a))[0].items[0].rule.multiplier == ratio(7, 1)
+  } else {
+    expect parse(marked, rulebook.parse(with_a)) fails Mistake { line_number: 2, .. }
+  }
+}
+
+test "a name that can't be seen is no name" (hidden: Hidden) {
+  expect refusal("competitor: {hidden.typed}") == "1: expected 'competitor: NAME'"
+  expect refusal("competitor: Ada\nelement {hidden.typed}: 1") == "2: this element has no name"
+}
