@@ -34,6 +34,8 @@
 - A competitor with no items at all gets no total, rather than 0.00.
 - A competitor can't be listed twice, even in different case or spacing. An item's name has to match
   the rulebook's in case, and can't contain a colon.
+- Names that differ only in invisible characters, such as a zero-width space, or in how an accent is
+  stored, are the same name. An item is printed as the rulebook spells it.
 - A rulebook can't state the same thing twice, even if the two lines agree.
 - There's no mode called `half-up`, since people disagree about where it takes a negative value.
 - A `#` starts a comment only at the start of a line.

@@ -28,11 +28,11 @@ pub spec fn shows_section(grid: [List<Text>], section: Section, label: Str) -> B
 
 // Whether each of an item's numbers is under its own heading.
 pub spec fn shows_row(cells: [Text], row: Row) -> Bool {
-  MarkedItem { item, rule, marks: given } = row.marked
+  MarkedItem { rule, marks: given, .. } = row.marked
   working = row.working
-    else return shows_only_score(cells, item.name, none) and shows_marks(cells[1], given)
+    else return shows_only_score(cells, rule.name, none) and shows_marks(cells[1], given)
   cells.size == 7
-    and cells[0] == item.name
+    and cells[0] == rule.name
     and shows_panel(cells[1], working.panel)
     and shows_figure(cells[2], working.mean)
     and spells(cells[3], rule.multiplier)

@@ -2,11 +2,14 @@
 import unicode
 import ./fraction { Fraction }
 import ./lines { Entry, Mistake }
+import ./names { NameKey }
 import ./notation { spells }
 import ./panel { Trim }
 import ./rulebook { Item, ItemRule, Kind, Rulebook }
 
 pub data MarkedItem { item: Item, rule: ItemRule, marks: List<Fraction> }
+
+pub fn MarkedItem.label(self) -> Text { "{@item.kind.name} {@rule.name}" }
 
 // An element may be here any number of times. A component has no marks if the file has no line for
 // it.
@@ -45,13 +48,13 @@ pub fn parse(text: Str, rules: Rulebook) -> List<Competitor> {
     every competitor in result { competitor.follows(rules) }
   }
 
-  var competitors = List<Competitor>(), name_keys = Set<Text>()
+  var competitors = List<Competitor>(), name_keys = Set<NameKey>()
   lines.each_entry(text, entry => {
     invariant every competitor in competitors { competitor.follows_so_far(rules) }
 
     if entry.keyword == "competitor" {
       name = read_name(entry)
-      if not name_keys.add(unicode.name_key(name)) {
+      if not name_keys.add(NameKey(name).ignoring_case()) {
         fail entry.mistake("'{name}' is listed twice")
       }
 
@@ -61,7 +64,7 @@ pub fn parse(text: Str, rules: Rulebook) -> List<Competitor> {
       edit competitor = competitors.last()
         else fail entry.mistake("marks need a line such as 'competitor: NAME' above them")
       if marked.item.kind == :component and competitor.has(marked.item) {
-        fail entry.mistake("'{competitor.name}' already has marks for {marked.item.label()}")
+        fail entry.mistake("'{competitor.name}' already has marks for {marked.label()}")
       }
 
       competitor.items.push(marked)
@@ -84,7 +87,7 @@ pub fn parse(text: Str, rules: Rulebook) -> List<Competitor> {
 fn Competitor.has(self, item: Item) -> Bool { @items.any(marked => marked.item == item) }
 
 fn read_name(entry: Entry) -> Text {
-  if entry.value.is_empty() or not entry.name.is_empty() {
+  if NameKey(entry.value).text.is_empty() or not entry.name.is_empty() {
     fail entry.mistake("expected 'competitor: NAME'")
   }
 
@@ -94,7 +97,7 @@ fn read_name(entry: Entry) -> Text {
 fn read_marked_item(entry: Entry, rules: Rulebook) -> MarkedItem {
   claim if succeeds { rules.items.get(result.item) == result.rule }
   claim if succeeds {
-    result.item.kind.name == entry.keyword and result.item.name == entry.name
+    result.item.kind.name == entry.keyword and result.item.key == NameKey(entry.name)
   }
 
   // Each word after the colon is one mark.
@@ -107,7 +110,7 @@ fn read_marked_item(entry: Entry, rules: Rulebook) -> MarkedItem {
     else fail entry.mistake("expected competitor, element or component, not '{entry.keyword}'")
   item = rulebook.read_item(kind, entry)
   rule =
-    rules.items.get(item) else fail entry.mistake("the rulebook has no {kind.name} '{item.name}'")
+    rules.items.get(item) else fail entry.mistake("the rulebook has no {kind.name} '{entry.name}'")
   MarkedItem { item, rule, marks: unicode.words(entry.value).map(word => entry.read_number(word)) }
 }
 

@@ -83,11 +83,11 @@ fn section_cells(section: Section, label: Str) -> List<List<Text>> {
 fn row_cells(row: Row) -> List<Text> {
   claim shows_row(result, row)
 
-  MarkedItem { item, rule, marks: given } = row.marked
+  MarkedItem { rule, marks: given, .. } = row.marked
   working =
-    row.working else return score_only_cells(item.name, given.map(mark_text).join(" "), none)
+    row.working else return score_only_cells(rule.name, given.map(mark_text).join(" "), none)
   [
-    item.name,
+    rule.name,
     panel_text(working.panel),
     figure_text(working.mean),
     score_text(rule.multiplier),
@@ -136,7 +136,7 @@ fn total_text(total: Figure?) -> Text {
 }
 
 fn explain_short_panel(marked: MarkedItem, trim: Trim) -> Text {
-  label = printf.replace_control_chars(marked.item.label())
+  label = printf.replace_control_chars(marked.label())
   given = marked.marks.size.with_noun("mark", "marks")
   dropping = "dropping the {trim.lowest} lowest and {trim.highest} highest"
   "No score for {label}: it has {given}, and needs {trim.marks_needed()} to leave one after {dropping}."

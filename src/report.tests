@@ -69,3 +69,12 @@ test "rounding that changes nothing shows no arrow" {
   expect not text.contains("->")
   expect text.ends_with("\n  Total: 14.25\n")
 }
+
+test "a name keeps its invisible characters, and an item is spelled as in the rulebook" {
+  text = rendered(
+    "{rules_text}element Ste\u{200c}ps: multiplier 1",
+    "competitor: A\u{200c}da\nelement Steps: 1\nelement Steps: 1 2 3 4",
+  )
+  expect text.starts_with("A\u{200c}da\n")
+  expect text.count("Ste\u{200c}ps") == 3 and not text.contains("Steps")
+}

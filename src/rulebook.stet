@@ -2,6 +2,7 @@
 import unicode
 import ./fraction { Fraction }
 import ./lines { Entry, Mistake }
+import ./names { NameKey }
 import ./notation { spells }
 import ./panel { Trim }
 import ./rounding { Mode }
@@ -9,9 +10,10 @@ import ./rounding { Mode }
 pub type Kind = element | component
 
 // Something that a panel marks.
-pub data Item { kind: Kind, name: Text }
+pub data Item { kind: Kind, key: NameKey }
 
-pub data ItemRule { multiplier: Fraction, base: Fraction? }
+// The name is spelled as in the rulebook, since some scripts need their invisible characters.
+pub data ItemRule { name: Text, multiplier: Fraction, base: Fraction? }
 
 // The steps at which a rulebook may round.
 pub type Step =
@@ -22,8 +24,6 @@ pub type Step =
   | total           // the sum of both subtotals
 
 pub data Rulebook { trim: Trim, items: Map<Item, ItemRule>, roundings: Map<Step, Mode> }
-
-pub fn Item.label(self) -> Text { "{@kind.name} {@name}" }
 
 pub fn Step.label(self) -> Text {
   match self {
@@ -101,8 +101,9 @@ fn read_mode(entry: Entry) -> Mode {
 }
 
 pub fn read_item(kind: Kind, entry: Entry) -> Item {
-  if entry.name.is_empty() { fail entry.mistake("this {kind.name} has no name") }
-  Item { kind, name: entry.name }
+  key = NameKey(entry.name)
+  if key.text.is_empty() { fail entry.mistake("this {kind.name} has no name") }
+  Item { kind, key }
 }
 
 fn read_item_rule(kind: Kind, entry: Entry) -> ItemRule {
@@ -121,8 +122,13 @@ fn read_item_rule(kind: Kind, entry: Entry) -> ItemRule {
   }
 
   match unicode.words(entry.value) {
-    ["multiplier", multiplier] => ItemRule { multiplier: entry.read_number(multiplier), base: none }
+    ["multiplier", multiplier] => ItemRule {
+      name: entry.name,
+      multiplier: entry.read_number(multiplier),
+      base: none,
+    }
     ["multiplier", multiplier, "base", base] if kind == :element => ItemRule {
+      name: entry.name,
       multiplier: entry.read_number(multiplier),
       base: entry.read_number(base),
     }
