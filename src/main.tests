@@ -127,3 +127,22 @@ test "a damaged file is scored or refused, and never crashes the program" (
     expect outcome.exit_code == expected_code
   })
 }
+
+// Some Windows programs begin each file with a byte-order mark.
+test "files of marks can be joined end to end" with scenarios {
+  bo = "\u{feff}{each("", "# Group 2\n")}competitor: Bo\ncomponent Style: 9 7 8\n"
+  expect_run(rules, "\u{feff}competitor: Ada\ncomponent Style: 9 7 8\n{bo}", CommandResult {
+    stdout: "{ada_breakdown}\n{ada_breakdown.replace("Ada", "Bo")}",
+  })
+}
+
+test "a refusal names the invisible character that caused it" with scenarios {
+  expect_run(
+    rules,
+    "competitor: Ada\ncomponent Style: 9 7 8\u{200b}",
+    refusal(
+      "marks:2: '8\u{200b}' isn't a number such as 3, -0.25 or 2/3"
+        + " (this line has an invisible character, U+200B)"
+    ),
+  )
+}
