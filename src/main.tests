@@ -146,3 +146,25 @@ test "a refusal names the invisible character that caused it" with scenarios {
     ),
   )
 }
+
+test "an invisible character changes no score, or is named in the refusal" with scenarios {
+  (hidden, code) = each(("\u{feff}", "FEFF"), ("\u{ad}", "00AD"), ("\u{e0100}", "E0100"))
+  var rulebook_text = "{rules}round total: floor"
+  var marks_text = " # Group 1\n\ncompetitor : Ada\ncomponent Style: 9 7 8.0"
+  edit damaged = if each(true, false) { rulebook_text } else { marks_text }
+  at = each(0..=damaged.size)
+  starts_line = damaged[..at].cut_last('\n') is (first, rest) and (rest else first).is_blank()
+  damaged.insert(at, hidden)
+
+  files = [("rules", rulebook_text.bytes), ("marks", marks_text.bytes)]
+  scenarios.run(main, autostart: false, files: files, () => {
+    outcome = run_command("rules marks")
+    if starts_line or outcome.exit_code == 0 {
+      expect outcome.exit_code == 0
+      expect outcome.stdout.replace(hidden, "").words().list() == ada_breakdown.words().list()
+    } else {
+      expect outcome.exit_code == 2 and outcome.stdout == ""
+      expect outcome.stderr.ends_with(" (this line has an invisible character, U+{code})\n")
+    }
+  })
+}
