@@ -41,6 +41,8 @@
 - A `#` starts a comment only at the start of a line.
 - A line ends with LF, CR or both. One that has another kind of line break inside it, such as U+2028
   or a form feed, is refused, even if it's a comment.
+- Invisible characters at the start of a line are skipped, so files with byte-order marks can be
+  joined. Elsewhere, outside a name or a comment, one is refused, and the message gives its code.
 - Only the first mistake in the files is reported.
 - A breakdown lists elements before components, each in the order of the marks file. Missing
   components come last, in the rulebook's order.

@@ -1,6 +1,7 @@
 // The layout that both input files share: lines of the form `KEYWORD NAME: VALUE`.
 import unicode
 import ./fraction { Fraction }
+import ./names { is_invisible }
 import ./notation { meaning, spells }
 import ./numeral
 
@@ -8,13 +9,19 @@ import ./numeral
 pub data Entry { line_number: Int, keyword: Text, name: Text, value: Text }
 
 // Something wrong with an input file. It has no line number if it's about the whole file.
-pub data Mistake { line_number: Int? = none, message: Text }
+pub data Mistake {
+  line_number: Int? = none,
+  message: Text,
+  invisible: Char? = none,  // It's on that line, and may be why a line that looks right isn't.
+}
 
 // Skips blank lines, and those that begin with #.
 pub fn each_entry<E>(text: Str, handle: fn(Entry) fails E) {
   // A lone CR ends a line too, or else a comment could hide the line after it.
   for index, padded in text.replace("\r\n", "\n").replace("\r", "\n").lines() {
-    line = unicode.trim(padded)
+    // Files that were joined can have a byte-order mark at the start of any line.
+    (_, rest) = unicode.split_prefix_where(padded, c => c.is_space() or is_invisible(c))
+    line = unicode.trim(rest)
     line_number = index + 1
     if has_unusual_line_break(line) {
       fail Mistake { line_number, message: "this line has an unusual line break inside it" }
@@ -41,7 +48,8 @@ fn read_entry(line: Str, line_number: Int) -> Entry {
 }
 
 pub fn Entry.mistake(self, message: Str) -> Mistake {
-  Mistake { line_number: @line_number, message }
+  invisible = "{@keyword}{@name}{@value}".chars.first_where(is_invisible)
+  Mistake { line_number: @line_number, message, invisible }
 }
 
 // Reads a number that's written on this entry's line.

@@ -10,8 +10,17 @@ expect entries("\u{feff} component \tSkating  skills : 1  2 ")
 expect entries("competitor: Team #3: Juniors")
   == [Entry { line_number: 1, keyword: "competitor", name: "", value: "Team #3: Juniors" }]
 
-expect entries("a: 1\nb 2") fails Mistake { line_number: 2, message: "this line has no colon" }
-expect entries(": 1") fails Mistake { line_number: 1, message: "this line starts with a colon" }
+expect entries("a: 1\nb 2") fails Mistake {
+  line_number: 2,
+  message: "this line has no colon",
+  invisible: none,
+}
+
+expect entries(": 1") fails Mistake {
+  line_number: 1,
+  message: "this line starts with a colon",
+  invisible: none,
+}
 
 test "comments and blank lines are skipped but counted, however lines end" {
   text = ["# a: 1", "b: 2", " ", "  # c", "d:"].join(each("\n", "\r\n", "\r"))
@@ -26,6 +35,7 @@ test "a comment or a name can't swallow what looks like the next line" {
   expect entries(text) fails Mistake {
     line_number: 2,
     message: "this line has an unusual line break inside it",
+    invisible: none,
   }
 }
 

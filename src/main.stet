@@ -26,7 +26,13 @@ fn load<T: Owned>(file: cli.File, parse: fn(Str) -> T fails Mistake) -> T {
   text = io.read_text(file.path()) catch e { fail BadInput { message: e.unquoted() } }
   parse(text) catch mistake {
     line = if mistake.line_number is some(number) { ":{number}" } else { "" }
-    fail BadInput { message: "{file.text()}{line}: {mistake.message}" }
+    hint = if mistake.invisible is some(c) {
+      " (this line has an invisible character, U+{Int(c).hex(4).upper_ascii()})"
+    } else {
+      ""
+    }
+
+    fail BadInput { message: "{file.text()}{line}: {mistake.message}{hint}" }
   }
 }
 
