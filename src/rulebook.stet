@@ -77,15 +77,21 @@ fn stated_drop(drops: Map<End, Size>, end: End) -> Size {
 }
 
 fn read_end(entry: Entry) -> End {
+  claim if succeeds { result.name == entry.name }
+
   End.from_name(entry.name) else fail entry.mistake("expected 'drop lowest' or 'drop highest'")
 }
 
 fn read_count(entry: Entry) -> Size {
+  claim if succeeds { parsed_int(entry.value) == result }
+
   if entry.value.to_int() is some(number) and Size.of(number) is some(count) { return count }
   fail entry.mistake("'{entry.value}' isn't a possible number of marks")
 }
 
 fn read_step(entry: Entry) -> Step {
+  claim if succeeds { result.label() == entry.name }
+
   steps = all_steps()
   steps.first_where(step => step.label() == entry.name) else {
     choices = steps.map(step => step.label()).join(", ")
@@ -94,6 +100,9 @@ fn read_step(entry: Entry) -> Step {
 }
 
 fn read_mode(entry: Entry) -> Mode {
+  claim succeeds == Mode.all.any(mode => mode.word == entry.value)
+  claim if succeeds { result.word == entry.value }
+
   Mode.all.first_where(mode => mode.word == entry.value) else {
     choices = Mode.all.map(mode => mode.word).join(", ")
     fail entry.mistake("'{entry.value}' isn't a way to round; choose from {choices}")
