@@ -17,6 +17,9 @@ const headings: List<Text> = [
 pub fn render(card: Scorecard, trim: Trim) -> Text {
   claim before unicode.format_table(grid, _) { shows_card(grid, card) }
 
+  // Nobody's scores are printed under another name.
+  claim result.bytes.starts_with(printf.replace_control_chars(card.name).bytes + "\n")
+
   // After the table, each item that has no score is explained, and then comes the total.
   claim any total: Text {
     shows_total(total, card.total)

@@ -116,6 +116,8 @@ pub fn read_item(kind: Kind, entry: Entry) -> Item {
 }
 
 fn read_item_rule(kind: Kind, entry: Entry) -> ItemRule {
+  claim if succeeds { result.name == entry.name }
+
   // Each number is the one that's written after its name, and only an element has a base value.
   spec words = unicode.words(entry.value)
   claim if succeeds {
