@@ -10,6 +10,16 @@
   next, so a missing element can't be noticed.
 - **Should competitors be ranked?** The spec asks only for breakdowns and totals, and gives no rule
   for ties, so they're printed in the order of the marks file.
+- **Should a rulebook state the number of judges and the range of a mark?** Today it can't, so `85`
+  for `8.5`, a mark that's left out or an element's line that's pasted twice is scored with no
+  warning. Stating them would catch most such slips, but a panel with an absent judge would need a
+  way to say so.
+- **Is `7 1/2` one mark or two?** We read two, 7 and 1/2, since any space separates marks. A scorer
+  who means seven and a half gets a wrong score with no warning. We could refuse a fraction below 1
+  after a whole number, but that would refuse some real pairs of marks too.
+- **Should a file have to end with a line break?** Today it needn't, since some editors add none. So
+  a file that's cut short in its last line is scored as it stands, with `10` read as `1`. And if it
+  ends in a comment and another file is joined to it, that file's first line joins the comment.
 
 ## Rules that must always hold
 1. Exactly the stated number of highest and lowest marks are dropped, even when judges tie, and
@@ -35,7 +45,8 @@
 - A competitor can't be listed twice, even in different case or spacing. An item's name has to match
   the rulebook's in case, and can't contain a colon.
 - Names that differ only in invisible characters, such as a zero-width space, or in how an accent is
-  stored, are the same name. An item is printed as the rulebook spells it.
+  stored, are the same name. An item is printed as the rulebook spells it. Letters from different
+  alphabets stay different, even if they look alike.
 - A rulebook can't state the same thing twice, even if the two lines agree.
 - There's no mode called `half-up`, since people disagree about where it takes a negative value.
 - A `#` starts a comment only at the start of a line.

@@ -81,7 +81,8 @@ A mode that begins with `half` goes to the nearest hundredth, and says where an 
 | `floor` | 0.12 | 0.12 | 0.13 | -0.13 | -0.13 |
 
 The marks file lists each competitor, and then their items, named as in the rulebook. If a judge
-gave no mark, leave it out.
+gave no mark, leave it out. Spaces separate the marks, so write seven and a half as `7.5` or `15/2`:
+`7 1/2` is two marks.
 
 ```
 competitor: Ada Berg
@@ -104,6 +105,8 @@ These are proved for numbers, panels and competitions of any size.
   by zero. It gets exactly the value that's written.
 - Each word after the colon in a line of marks becomes one mark. A multiplier or a base value is the
   number that follows its name.
+- A `drop` line gives the end and the count that are written on it, and a `round` line gives the
+  step and the mode that are written on it.
 - Every competitor gets each of the rulebook's components exactly once, and every item gets the
   rulebook's own multiplier and base value.
 
@@ -124,7 +127,8 @@ These are proved for numbers, panels and competitions of any size.
   such as `7/3 (2.3333...)` is its first four places.
 - Each cell of a breakdown's table holds the number that belongs under its heading. It has an arrow
   exactly when rounding changed that number.
-- A breakdown ends with an explanation for each item that has no score, and then with the total.
+- A breakdown begins with its competitor's name. It ends with an explanation for each item that has
+  no score, and then with the total.
 - Unless output is lost, each competitor's breakdown is printed once, in order. The exit code is
   then 0 if everyone has a total, and 1 if not.
 
@@ -135,9 +139,11 @@ integers stay in range, is checked at run time wherever the compiler can't prove
 These are only tested:
 - Splitting the files into lines and words, and filing each line under the right competitor, item or
   step. So it's only tested that no element's line is lost on the way in.
-- Reading the numbers to drop and the rounding modes, accepting every valid file, and reporting a
+- Gathering the rulebook's lines into one set of rules, accepting every valid file, and reporting a
   mistake with its file and line.
-- Lining the cells up into the printed table, and the wording of names and explanations.
+- Telling whether two names are the same.
+- That the table's cells are printed and lined up, and what an explanation says, including its
+  numbers.
 - Which way a number is written: as a decimal if it ends, and with at least two places for a score.
 - The other exit codes.
 
