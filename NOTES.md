@@ -1,25 +1,9 @@
 # Notes
 
 ## Open questions about the spec
-- **How few marks are too few?** We take it to mean that none would be left after trimming. One
-  remaining mark is its own mean.
-- **How far does "no score" reach?** We give no score to that item, and no total to its competitor,
-  since a total that leaves an item out could pass for a real one. Everything else is still scored.
-- **What if a competitor has no line for one of the rulebook's components?** We treat it as a panel
-  that gave no marks, so that competitor gets no total. Elements differ from one competitor to the
-  next, so a missing element can't be noticed.
-- **Should competitors be ranked?** The spec asks only for breakdowns and totals, and gives no rule
-  for ties, so they're printed in the order of the marks file.
-- **Should a rulebook state the number of judges and the range of a mark?** Today it can't, so `85`
-  for `8.5`, a mark that's left out or an element's line that's pasted twice is scored with no
-  warning. Stating them would catch most such slips, but a panel with an absent judge would need a
-  way to say so.
 - **Is `7 1/2` one mark or two?** We read two, 7 and 1/2, since any space separates marks. A scorer
   who means seven and a half gets a wrong score with no warning. We could refuse a fraction below 1
   after a whole number, but that would refuse some real pairs of marks too.
-- **Should a file have to end with a line break?** Today it needn't, since some editors add none. So
-  a file that's cut short in its last line is scored as it stands, with `10` read as `1`. And if it
-  ends in a comment and another file is joined to it, that file's first line joins the comment.
 
 ## Rules that must always hold
 1. Exactly the stated number of highest and lowest marks are dropped, even when judges tie, and
@@ -34,13 +18,26 @@
 6. The number that's printed is the number that was worked out.
 7. A line that can't be understood is reported with its file and line, and never skipped or guessed
    at.
+8. Nobody is scored from a file that has a mark, or a count of entries, that its rulebook rules out.
+9. Those checks only refuse. A file that passes them is scored from its marks alone, as it would be
+   without them, and a dash never counts as a mark.
 
 ## Other rules that a user would notice
+- A panel has too few marks when none would be left after trimming. One remaining mark is its own
+  mean.
+- A short panel, or a component with no line, costs that competitor the total, and nobody else.
+  That's so with `judges` too: a component with no line isn't refused, but a line with no entries
+  is.
+- Breakdowns are printed in the order of the marks file, with no ranking.
 - An element may be marked any number of times for one competitor, and each counts. A component may
   be marked only once.
-- Panels may differ in size from one item to the next. The same numbers of marks are dropped from
-  each.
-- Marks, multipliers and base values have no range, and may be negative.
+- Without `judges`, panels may differ in size from one item to the next. The same numbers of marks
+  are dropped from each, however many judges gave none.
+- `judges` is written like a `drop` count, so `5.0` is refused, as is a count too large for any line
+  to meet. It may be too small to leave a mark after trimming, and then nothing has a score.
+- Multipliers and base values have no range, and may be negative. So may marks, unless the rulebook
+  gives their kind a range.
+- A range's upper end needn't be on a step, but then it can't be given as a mark.
 - A competitor with no items at all gets no total, rather than 0.00.
 - A competitor can't be listed twice, even in different case or spacing. An item's name has to match
   the rulebook's in case, and can't contain a colon.
@@ -52,9 +49,12 @@
 - A `#` starts a comment only at the start of a line.
 - A line ends with LF, CR or both. One that has another kind of line break inside it, such as U+2028
   or a form feed, is refused, even if it's a comment.
+- A file needn't end with a line break. So if it ends in a comment and another file is joined to it,
+  that file's first line joins the comment.
 - Invisible characters at the start of a line are skipped, so files with byte-order marks can be
   joined. Elsewhere, outside a name or a comment, one is refused, and the message gives its code.
-- Only the first mistake in the files is reported.
+- Only the first mistake in the files is reported. A line of marks is checked from left to right,
+  and its entries are counted last.
 - A breakdown lists elements before components, each in the order of the marks file. Missing
   components come last, in the rulebook's order.
 - Control characters in a name are printed as U+FFFD.
