@@ -168,3 +168,11 @@ test "an invisible character changes no score, or is named in the refusal" with 
     }
   })
 }
+
+test "seven and a half, typed as 7 1/2, isn't scored as two marks" with scenarios {
+  expect_run(
+    rules,
+    "competitor: Ada\ncomponent Style: 7 1/2 7 1/2 8 7 8",
+    refusal("marks:2: '7 1/2' could be one mark or two; write 7.5 for one, or 7 +1/2 for two"),
+  )
+}
