@@ -3,7 +3,7 @@ import unicode
 import ./fraction { Fraction }
 import ./lines { Entry, Mistake }
 import ./names { NameKey }
-import ./notation { spells }
+import ./notation { is_mixed_number, spells }
 import ./panel { Trim }
 import ./rulebook { Item, ItemRule, Kind, Rulebook }
 
@@ -104,6 +104,11 @@ fn read_marked_item(entry: Entry, rules: Rulebook) -> MarkedItem {
   spec words = unicode.words(entry.value)
   claim if succeeds {
     result.marks.size == words.size and every at, word in words { spells(word, result.marks[at]) }
+  }
+
+  // No two of them could have been meant as one.
+  claim if succeeds {
+    every at in 1..words.size { not is_mixed_number(words[at - 1], words[at]) }
   }
 
   kind = Kind.from_name(entry.keyword)

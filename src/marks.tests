@@ -134,3 +134,56 @@ test "a name that can't be seen is no name" (hidden: Hidden) {
   expect refusal("competitor: {hidden.typed}") == "1: expected 'competitor: NAME'"
   expect refusal("competitor: Ada\nelement {hidden.typed}: 1") == "2: this element has no name"
 }
+
+type Part = Int where 0 <= it <= 12
+type Divisor = Int where 1 <= it <= 12
+type Sign = unsigned | plus | minus
+type Style = whole | decimal | fraction | mixed
+
+// A mark that a scorer has in mind, and how they choose to type it.
+data Intent { sign: Sign, units: u8, top: Part, bottom: Divisor, style: Style }
+
+fn Intent.typed(self) -> Text {
+  sign = match @sign {
+    :unsigned => ""
+    :plus => "+"
+    :minus => "-"
+  }
+
+  match @style {
+    :whole => "{sign}{@units}"
+    :decimal => "{sign}{@units}.0"
+    :fraction => "{sign}{@top}/{@bottom}"
+    :mixed => "{sign}{@units} {@top % @bottom}/{@bottom}"
+  }
+}
+
+fn Intent.meant(self) -> Fraction {
+  sign = if @sign == :minus { -1 } else { 1 }
+  match @style {
+    :whole | :decimal => ratio(sign * @units, 1)
+    :fraction => ratio(sign * @top, @bottom)
+    :mixed => ratio(sign * (@bottom * @units + @top % @bottom), @bottom)
+  }
+}
+
+fn marks_on(line: Str) -> List<Fraction> {
+  read("competitor: Ada\nelement 2A: {line}")[0].items[0].marks
+}
+
+test "a line gives the marks that were meant, unless it could mean others" (intents: List<Intent>) {
+  line = intents.map(intent => intent.typed()).join(each(" ", "\t\u{a0}"))
+  var is_unclear = false
+  for at, intent in intents {
+    is_bare_part =
+      intent.style == :fraction and intent.sign == :unsigned and intent.top < intent.bottom
+    follows_whole = at > 0 and intents[at - 1].style == :whole
+    if intent.style == :mixed or (is_bare_part and follows_whole) { is_unclear = true }
+  }
+
+  if is_unclear {
+    expect marks_on(line) fails Mistake { line_number: 2, .. }
+  } else {
+    expect marks_on(line) == intents.map(intent => intent.meant())
+  }
+}

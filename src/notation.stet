@@ -29,6 +29,15 @@ pub spec fn meaning(text: [u8]) -> Ratio? {
   signed(true, try unsigned_meaning(text[1..]))
 }
 
+// Whether two words in a row could be taken for one number, as 7 1/2 could.
+pub spec fn is_mixed_number(first: [u8], second: [u8]) -> Bool {
+  has_sign = first.starts_with("+") or first.starts_with("-")
+  is_digits(if has_sign { first[1..] } else { first })
+    and second.has('/')
+    and unsigned_meaning(second) is some(part)
+    and part.top < part.bottom
+}
+
 pub spec fn signed(is_negative: Bool, size: Ratio) -> Ratio {
   if is_negative { Ratio { top: -size.top, bottom: size.bottom } } else { size }
 }
