@@ -1,9 +1,7 @@
 # Notes
 
 ## Open questions about the spec
-- **Is `7 1/2` one mark or two?** We read two, 7 and 1/2, since any space separates marks. A scorer
-  who means seven and a half gets a wrong score with no warning. We could refuse a fraction below 1
-  after a whole number, but that would refuse some real pairs of marks too.
+None.
 
 ## Rules that must always hold
 1. Exactly the stated number of highest and lowest marks are dropped, even when judges tie, and

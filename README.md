@@ -81,8 +81,7 @@ A mode that begins with `half` goes to the nearest hundredth, and says where an 
 | `floor` | 0.12 | 0.12 | 0.13 | -0.13 | -0.13 |
 
 The marks file lists each competitor, and then their items, named as in the rulebook. If a judge
-gave no mark, leave it out. Spaces separate the marks, so write seven and a half as `7.5` or `15/2`:
-`7 1/2` is two marks.
+gave no mark, leave it out. Spaces separate the marks.
 
 ```
 competitor: Ada Berg
@@ -95,6 +94,11 @@ competitor: Bo Chen
 element 3Lz: 1 2
 component Skating skills: 7 7.25 7.5 7 7
 ```
+
+`7 1/2` could be one mark or two, so it's refused: write `7.5` or `15/2` for one, and `7 +1/2` for
+two. The rule is that a word with a slash, no sign and a value below 1 can't come straight after a
+word that's only digits, with or without a sign. So `7 15/2`, `7 -1/2` and `7.0 1/2` are each two
+marks.
 
 ## What's proved, and what isn't
 

@@ -12,6 +12,10 @@ pub spec fn Ratio.plus(self, other: Ratio) -> Ratio {
   Ratio { top: @top * other.bottom + other.top * @bottom, bottom: @bottom * other.bottom }
 }
 
+pub spec fn Ratio.minus(self, other: Ratio) -> Ratio {
+  Ratio { top: @top * other.bottom - other.top * @bottom, bottom: @bottom * other.bottom }
+}
+
 pub spec fn Ratio.times(self, other: Ratio) -> Ratio {
   Ratio { top: @top * other.top, bottom: @bottom * other.bottom }
 }
@@ -103,6 +107,13 @@ pub fn Fraction.plus(self, other: Fraction) -> Fraction {
   claim result.value().equals(@value().plus(other.value()))
 
   numerator = @numerator.mul(other.denominator).add(other.numerator.mul(@denominator))
+  Fraction(numerator, @denominator.mul(other.denominator))
+}
+
+pub fn Fraction.minus(self, other: Fraction) -> Fraction {
+  claim result.value().equals(@value().minus(other.value()))
+
+  numerator = @numerator.mul(other.denominator).sub(other.numerator.mul(@denominator))
   Fraction(numerator, @denominator.mul(other.denominator))
 }
 

@@ -2,6 +2,7 @@ import ./helpers { Denominator, ratio }
 
 expect ratio(1, 10).plus(ratio(2, 10)) == ratio(3, 10)
 expect ratio(1, 3).plus(ratio(-1, 3)) == Fraction.zero()
+expect ratio(1, 3).minus(ratio(1, 2)) == ratio(-1, 6)
 expect ratio(-2, 3).times(ratio(9, 4)) == ratio(-3, 2)
 expect ratio(7, 2).over(7) == ratio(1, 2)
 expect sum([ratio(1, 2), ratio(1, 3), ratio(1, 6)]) == ratio(1, 1)

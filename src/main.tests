@@ -108,7 +108,7 @@ test "a damaged file is scored or refused, and never crashes the program" (
   new_byte: u8?,
 ) with scenarios {
   var rulebook_bytes = concat([rules, "element 2A: multiplier 1/3 base 3.30\nround total: floor"])
-  var marks_bytes = copy "competitor: Zoë\nelement 2A: -1 +2 1/2\ncomponent Style: 7.5 8 9".bytes
+  var marks_bytes = copy "competitor: Zoë\nelement 2A: -1 +2 +1/2\ncomponent Style: 7.5 8 9".bytes
   edit damaged = if damages_rulebook { rulebook_bytes } else { marks_bytes }
   index = Int(position) % damaged.size
   if new_byte is some(byte) { damaged[index] = byte } else { damaged.truncate(index) }
@@ -167,6 +167,35 @@ test "an invisible character changes no score, or is named in the refusal" with 
       expect outcome.stderr.ends_with(" (this line has an invisible character, U+{code})\n")
     }
   })
+}
+
+const skating_rules = """
+  drop lowest: 1
+  drop highest: 1
+  element 3Lz: multiplier 0.59 base 5.90
+  component Skills: multiplier 2
+  round element product: half-away-from-zero
+  round component mean: half-away-from-zero
+
+  """
+
+test "a fraction that can't be part of a mixed number is a mark" with scenarios {
+  expect_run(
+    skating_rules,
+    "competitor: Ada\nelement 3Lz: 1/2 1/2 1 -1/2 1.0 1/2\ncomponent Skills: 7 +1/2 7 15/2 8\n",
+    CommandResult {
+      stdout: """
+        Ada
+          Item                Marks (dropped)                   Mean  Multiplier          Product  Base  Score
+          3Lz                 (-0.5) 0.5 0.5 0.5 1 (1)         0.625        0.59  0.36875 -> 0.37  5.90   6.27
+          Element subtotal                                                                                6.27
+          Skills              (0.5) 7 7 7.5 (8)         43/6 -> 7.17        2.00            14.34        14.34
+          Component subtotal                                                                             14.34
+          Total: 20.61
+
+        """,
+    },
+  )
 }
 
 test "seven and a half, typed as 7 1/2, isn't scored as two marks" with scenarios {

@@ -4,6 +4,7 @@ import ./fraction { Fraction }
 import ./lines { Entry, Mistake }
 import ./names { NameKey }
 import ./notation { is_mixed_number, spells }
+import ./numeral
 import ./panel { Trim }
 import ./rulebook { Item, ItemRule, Kind, Rulebook }
 
@@ -116,7 +117,26 @@ fn read_marked_item(entry: Entry, rules: Rulebook) -> MarkedItem {
   item = rulebook.read_item(kind, entry)
   rule =
     rules.items.get(item) else fail entry.mistake("the rulebook has no {kind.name} '{entry.name}'")
-  MarkedItem { item, rule, marks: unicode.words(entry.value).map(word => entry.read_number(word)) }
+  MarkedItem { item, rule, marks: read_marks(entry) }
+}
+
+fn read_marks(entry: Entry) -> List<Fraction> {
+  words = unicode.words(entry.value)
+  var marks = List<Fraction>()
+  for at, word in words {
+    if words.get(at + 1) is some(next) { refuse_mixed_number(word, next, entry) }
+    marks.push(entry.read_number(word))
+  }
+
+  marks
+}
+
+fn refuse_mixed_number(first: Str, second: Str, entry: Entry) {
+  claim fails == is_mixed_number(first, second)
+
+  mixed = numeral.read_mixed(first, second) else return
+  advice = "write {numeral.write(mixed, 0)} for one, or {first} +{second} for two"
+  fail entry.mistake("'{first} {second}' could be one mark or two; {advice}")
 }
 
 fn Competitor.add_missing_components(edit self, rules: Rulebook) {

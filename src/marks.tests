@@ -187,3 +187,20 @@ test "a line gives the marks that were meant, unless it could mean others" (inte
     expect marks_on(line) == intents.map(intent => intent.meant())
   }
 }
+
+test "a mixed number's refusal says how to write it as one mark, and as two" {
+  (pair, one, two) = each(
+    ("-7 1/2", "-7.5", "-7 +1/2"),
+    ("-0 1/4", "-0.25", "-0 +1/4"),
+    ("+7 1/3", "22/3", "+7 +1/3"),
+    ("07 00/2", "7", "07 +00/2"),
+  )
+  expect refusal("competitor: Ada\nelement 2A: 1 {pair} 1")
+    == "2: '{pair}' could be one mark or two; write {one} for one, or {two} for two"
+  expect marks_on(one).size == 1 and marks_on(two).size == 2
+}
+
+test "a word that isn't a number is no part of a mixed one" {
+  (line, word) = each(("7 1/0", "1/0"), ("7 1/2x", "1/2x"), ("x 1/2", "x"), ("+-7 1/2", "+-7"))
+  expect refusal("competitor: Ada\nelement 2A: {line}").starts_with("2: '{word}' isn't a number")
+}

@@ -3,8 +3,8 @@ import big { Integer, Nat, power }
 import system
 import ./fraction { Fraction, Ratio }
 import ./notation {
-  base_ten, decimal_value, is_digits, meaning, only_digits, signed, spells, spells_with_preview,
-  unsigned_meaning,
+  base_ten, decimal_value, is_digits, is_mixed_number, meaning, only_digits, signed, spells,
+  spells_with_preview, unsigned_meaning,
 }
 
 const preview_places = 4
@@ -19,6 +19,18 @@ pub fn read(text: Str) -> Fraction? {
   (numerator, denominator) = try read_unsigned(unsigned)
   if denominator.is_zero() { return none }
   Fraction(Integer.from_sign_and_magnitude(is_negative, numerator), denominator.to_integer())
+}
+
+// If two words in a row could be taken for one number, as 7 1/2 could, returns that number.
+pub fn read_mixed(first: Str, second: Str) -> Fraction? {
+  claim (result is not none) == is_mixed_number(first, second)
+
+  if not second.has('/') or first.has('/') or first.has('.') { return none }
+  (top, bottom) = try read_unsigned(second)
+  if top.compare(bottom) >= 0 { return none }
+  whole = try read(first)
+  part = Fraction(top.to_integer(), bottom.to_integer())
+  if first.starts_with("-") { whole.minus(part) } else { whole.plus(part) }
 }
 
 // Returns the numerator and the denominator.

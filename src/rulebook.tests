@@ -78,3 +78,13 @@ test "a zero-width space doesn't give an element a second multiplier" {
 test "any numbers of marks can be dropped" (lowest: Size, highest: Size) {
   expect parse("drop highest: {highest}\ndrop lowest: {lowest}").trim == Trim { lowest, highest }
 }
+
+test "a mixed number is refused wherever a rulebook has a number" {
+  line = each(
+    "drop lowest: 1 1/2",
+    "element 2A: multiplier 1 1/2",
+    "element 2A: multiplier 1 base 3 1/2",
+    "component Style: multiplier 1 1/2",
+  )
+  expect parse(line) fails Mistake { line_number: 1, .. }
+}

@@ -3,6 +3,7 @@
 import math
 import os
 import random
+import re
 import subprocess
 import sys
 from fractions import Fraction
@@ -63,6 +64,15 @@ def word_edge(rng):
 
 def any_number(rng):
     return rng.choice([short_number, long_number, near_miss, word_edge])(rng)
+
+
+def is_mixed_number(first, second):
+    return bool(re.fullmatch(r"[+-]?\d+", first) and re.fullmatch(r"\d+/\d+", second)) and Fraction(second) < 1
+
+
+def typed(marks):
+    """Returns the words for these marks, with a plus sign wherever two could be taken for one."""
+    return [f"+{mark}" if is_mixed_number(before, mark) else mark for before, mark in zip([""] + marks, marks)]
 
 
 def rounded(value, mode):
@@ -127,7 +137,7 @@ class Competition:
             for index, routine in enumerate(self.routines):
                 print(f"competitor: Skater {index}", file=file)
                 for name, marks in routine:
-                    print(f"{self.rules[name][0]} {name}:", *marks, file=file)
+                    print(f"{self.rules[name][0]} {name}:", *typed(marks), file=file)
 
     def settle(self, step, exact, shown):
         """Returns the value that a step passes on, and adds the words for it to `shown`."""
