@@ -23,3 +23,7 @@ for marks in one many; do
   test "$code" = 3
   test "$(cat err)" = "panelscore: the output is incomplete: standard output: the disk is full"
 done
+
+code=0
+"$PROGRAM" --help > /dev/full 2> err || code=$?
+test "$code" = 3
