@@ -104,6 +104,11 @@ fn main() -> u8 {
     result == if count == 0 { 0 } else { 1 }
   }
 
+  // It prints only by `io.with_stdout`, which notices lost output, and then it exits with 3.
+  claim never uses Stdout except [io.with_stdout, Console.line]
+  claim Console.line never called
+  claim every io.with_stdout failed _ { result == 3 }
+
   options = cli.read<Options>("panelscore") catch e { return cli.report(e) }
   unscored = print_scores(options) catch e {
     return match e {

@@ -1,10 +1,11 @@
 #!/bin/sh
-# Scores that didn't all get out mustn't end with an exit code that says they did.
+# Whatever the program prints, and however that's lost, it ends as README.md says.
 set -eu
 
 printf 'drop lowest: 0\ndrop highest: 0\ncomponent Style: multiplier 1\n' > rules
 awk 'BEGIN { for (i = 0; i < 5000; i++) print "competitor: Skater " i "\ncomponent Style: 7" }' > many
 head -n 2 many > one
+head -n 1 many > unscored
 
 # A reader that stops early ends the program quietly, as it does any other command.
 { "$PROGRAM" rules many 2> err || echo $? > code; } | head -n 1 > /dev/null
@@ -16,14 +17,16 @@ if [ ! -w /dev/full ]; then
   exit 0
 fi
 
-# One breakdown is only written when the buffer is flushed at the end.
-for marks in one many; do
+# All but `many` are only written when the buffer is flushed at the end.
+for arguments in "rules one" "rules many" "rules unscored" --help -h "rules one --help"; do
+  echo "panelscore $arguments"
   code=0
-  "$PROGRAM" rules "$marks" > /dev/full 2> err || code=$?
+  "$PROGRAM" $arguments > /dev/full 2> err || code=$?
   test "$code" = 3
   test "$(cat err)" = "panelscore: the output is incomplete: standard output: the disk is full"
-done
 
-code=0
-"$PROGRAM" --help > /dev/full 2> err || code=$?
-test "$code" = 3
+  code=0
+  "$PROGRAM" $arguments >&- 2> err || code=$?
+  test "$code" = 3
+  grep -q "^panelscore: the output is incomplete: standard output: " err
+done
