@@ -95,9 +95,17 @@ fn complain(exit_code: u8, message: Str) -> u8 {
   io.report(exit_code, "panelscore: {system.unquoted_line(message)}")
 }
 
+fn print_help(help: [LogLine]) {
+  io.with_stdout(print => for line in help { print("{line.unquoted()}\n") })
+}
+
+fn output_lost(error: io.Error) -> u8 {
+  complain(exit_output_lost, "the output is incomplete: {error.unquoted()}")
+}
+
 fn main() -> u8 {
-  // Past the command line, 0 and 1 both mean that all the breakdowns were printed.
-  claim if result <= 1 { print_breakdowns returned _ or cli.report called }
+  // 0 and 1 both mean that all the breakdowns were printed, or else all the help.
+  claim if result <= 1 { print_breakdowns returned _ or print_help returned _ }
 
   // Once the breakdowns are printed, the exit code says whether anyone has no total.
   claim every print_breakdowns returned count {
@@ -109,11 +117,16 @@ fn main() -> u8 {
   claim Console.line never called
   claim every io.with_stdout failed _ { result == 3 }
 
-  options = cli.read<Options>("panelscore") catch e { return cli.report(e) }
+  options = cli.read<Options>("panelscore", prints_help: false) catch e {
+    if e.reason != :help { return cli.report(e) }
+    print_help(e.help) catch error { return output_lost(error) }
+    return 0
+  }
+
   unscored = print_scores(options) catch e {
     return match e {
       BadInput(bad) => complain(exit_bad_input, bad.message)
-      io.Error(error) => complain(exit_output_lost, "the output is incomplete: {error.unquoted()}")
+      io.Error(error) => output_lost(error)
     }
   }
 

@@ -102,6 +102,21 @@ test "a missing file or operand is refused" with scenarios {
   })
 }
 
+test "help is printed on request" with scenarios {
+  scenarios.run(main, autostart: false, () => {
+    expect run_command(each("--help", "-h")) == CommandResult {
+      stdout: """
+        usage: panelscore RULEBOOK MARKS
+        Prints each competitor's breakdown and total, from the trimmed means of the judges' marks.
+          RULEBOOK  the trimming, multipliers, base values and rounding
+          MARKS     each competitor's marks
+          -h, --help
+
+        """,
+    }
+  })
+}
+
 test "a damaged file is scored or refused, and never crashes the program" (
   damages_rulebook: Bool,
   position: u16,
