@@ -44,6 +44,8 @@ The rulebook has to say how many marks to drop from each end, even if that's 0. 
 multiplier, and an element may have a base value after it.
 
 ```
+judges: 5
+
 drop lowest: 1
 drop highest: 1
 
@@ -55,6 +57,9 @@ round element product: half-away-from-zero
 round component mean: half-away-from-zero
 round component score: half-away-from-zero
 ```
+
+`judges` is optional, and is a whole number, 1 or more. With it, every line of marks has to have
+exactly that many entries, so a mark that's left out is noticed.
 
 A `round` line names a step, and how to round it. No other step is rounded, not even for printing.
 
@@ -80,18 +85,20 @@ A mode that begins with `half` goes to the nearest hundredth, and says where an 
 | `ceiling` | 0.13 | 0.13 | 0.14 | -0.12 | -0.12 |
 | `floor` | 0.12 | 0.12 | 0.13 | -0.13 | -0.13 |
 
-The marks file lists each competitor, and then their items, named as in the rulebook. If a judge
-gave no mark, leave it out. Spaces separate the marks.
+The marks file lists each competitor, and then their items, named as in the rulebook. Spaces
+separate the marks. If a judge gave no mark, write a lone `-` in its place. That's an entry but not
+a mark, so it's never dropped, averaged, shown or counted in an explanation. Without `judges`, a
+lone `-` is refused, so leave the mark out.
 
 ```
 competitor: Ada Berg
 element 3Lz: 2 3 1 3 2
-element 2A: -1 -2 -1 -3
+element 2A: -1 -2 - -1 -3
 component Skating skills: 8.25 8.5 8 8.25 9
 
 # Only two judges marked this jump.
 competitor: Bo Chen
-element 3Lz: 1 2
+element 3Lz: 1 - - 2 -
 component Skating skills: 7 7.25 7.5 7 7
 ```
 

@@ -1,3 +1,5 @@
+judges: 5
+
 drop lowest: 1
 drop highest: 1
 

@@ -3,10 +3,10 @@ import unicode
 import ./fraction { Fraction }
 import ./lines { Entry, Mistake }
 import ./names { NameKey }
-import ./notation { is_mixed_number, spells }
+import ./notation { is_mixed_number, meaning, spells }
 import ./numeral
 import ./panel { Trim }
-import ./rulebook { Item, ItemRule, Kind, Rulebook }
+import ./rulebook { Item, ItemRule, JudgeCount, Kind, Rulebook }
 
 pub data MarkedItem { item: Item, rule: ItemRule, marks: List<Fraction> }
 
@@ -101,15 +101,9 @@ fn read_marked_item(entry: Entry, rules: Rulebook) -> MarkedItem {
     result.item.kind.name == entry.keyword and result.item.key == NameKey(entry.name)
   }
 
-  // Each word after the colon is one mark.
   spec words = unicode.words(entry.value)
   claim if succeeds {
-    result.marks.size == words.size and every at, word in words { spells(word, result.marks[at]) }
-  }
-
-  // No two of them could have been meant as one.
-  claim if succeeds {
-    every at in 1..words.size { not is_mixed_number(words[at - 1], words[at]) }
+    is_acceptable(words, rules.judges) and are_marks_of(words, result.marks)
   }
 
   kind = Kind.from_name(entry.keyword)
@@ -117,15 +111,46 @@ fn read_marked_item(entry: Entry, rules: Rulebook) -> MarkedItem {
   item = rulebook.read_item(kind, entry)
   rule =
     rules.items.get(item) else fail entry.mistake("the rulebook has no {kind.name} '{entry.name}'")
-  MarkedItem { item, rule, marks: read_marks(entry) }
+  MarkedItem { item, rule, marks: read_marks(entry, rules.judges) }
 }
 
-fn read_marks(entry: Entry) -> List<Fraction> {
+// Whether a line with these words after its colon may be scored.
+spec fn is_acceptable(words: [Str], judges: JudgeCount?) -> Bool {
+  (judges is none or judges == words.size)
+    and (every at in 1..words.size { not is_mixed_number(words[at - 1], words[at]) })
+    and every word in words {
+      if word == "-" { judges is not none } else { meaning(word) is not none }
+    }
+}
+
+// Whether there's one mark for each word but a dash, with the value that's written.
+spec fn are_marks_of(words: [Str], marks: [Fraction]) -> Bool {
+  given = words.filter(word => word != "-")
+  marks.size == given.size and every at, word in given { spells(word, marks[at]) }
+}
+
+fn read_marks(entry: Entry, judges: JudgeCount?) -> List<Fraction> {
+  spec typed = unicode.words(entry.value)
+  claim succeeds == is_acceptable(typed, judges)
+  claim if succeeds { are_marks_of(typed, result) }
+
   words = unicode.words(entry.value)
   var marks = List<Fraction>()
   for at, word in words {
+    invariant are_marks_of(words[..at], marks)
+    invariant every seen in 1..min(at + 1, words.size) {
+      not is_mixed_number(words[seen - 1], words[seen])
+    }
+
     if words.get(at + 1) is some(next) { refuse_mixed_number(word, next, entry) }
+    if word == "-" and judges is not none { continue }  // This judge gave no mark.
     marks.push(entry.read_number(word))
+  }
+
+  if judges is some(count) and words.size != count {
+    found = words.size.with_noun("entry", "entries")
+    wanted = count.with_noun("judge", "judges")
+    fail entry.mistake("this line has {found}, but the rulebook has {wanted}")
   }
 
   marks

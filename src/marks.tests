@@ -204,3 +204,38 @@ test "a word that isn't a number is no part of a mixed one" {
   (line, word) = each(("7 1/0", "1/0"), ("7 1/2x", "1/2x"), ("x 1/2", "x"), ("+-7 1/2", "+-7"))
   expect refusal("competitor: Ada\nelement 2A: {line}").starts_with("2: '{word}' isn't a number")
 }
+
+fn read_under(more_rules: Str, line: Str) -> Competitor {
+  parse("competitor: Ada\n{line}", rulebook.parse("{rules}\n{more_rules}"))[0]
+}
+
+fn refusal_under(more_rules: Str, line: Str) -> Text {
+  mistake_in(() => { _ = read_under(more_rules, line) })
+}
+
+expect refusal_under("judges: 3", "element 2A: 1 -")
+  == "2: this line has 2 entries, but the rulebook has 3 judges"
+
+expect refusal_under("judges: 1", "component Style:")
+  == "2: this line has 0 entries, but the rulebook has 1 judge"
+
+expect refusal_under("judges: 2", "element 2A: 1 --").starts_with("2: '--' isn't a number")
+expect refusal_under("judges: 2", "element 2A: 1 7 1/2").starts_with("2: '7 1/2' could be one")
+expect refusal_under("judges: 3", "element 2A: 7 - 1/2") == "no mistake"
+
+test "with judges, a component that has no line still has no marks" {
+  expect outline(read_under("judges: 2", "element 2A: - -")) == ["2A 0", "Style 0"]
+}
+
+test "a line needs one entry for each judge, and a dash is no mark" (entries: List<i8?>) {
+  item = each("element 2A", "component Style")
+  words = entries.map(entry => if entry is some(mark) { "{mark}" } else { "-" })
+  line = "{item}: {words.join(" ")}"
+  judges = max(entries.size + each(-1, 0, 1), 1)
+  if judges == entries.size {
+    expect read_under("judges: {judges}", line)
+      == read_under("", "{item}: {words.filter(word => word != "-").join(" ")}")
+  } else {
+    expect read_under("judges: {judges}", line) fails Mistake { line_number: 2, .. }
+  }
+}

@@ -23,7 +23,14 @@ pub type Step =
   | subtotal(Kind)  // the sum of a competitor's scores of this kind
   | total           // the sum of both subtotals
 
-pub data Rulebook { trim: Trim, items: Map<Item, ItemRule>, roundings: Map<Step, Mode> }
+pub type JudgeCount = Int where it >= 1
+
+pub data Rulebook {
+  trim: Trim,
+  judges: JudgeCount?,
+  items: Map<Item, ItemRule>,
+  roundings: Map<Step, Mode>,
+}
 
 pub fn Step.label(self) -> Text {
   match self {
@@ -49,13 +56,19 @@ type End = lowest | highest
 
 pub fn parse(text: Str) -> Rulebook {
   var drops = Map<End, Size>(), items = Map<Item, ItemRule>(), roundings = Map<Step, Mode>()
+  var judges: JudgeCount? = none
   lines.each_entry(text, entry => {
     match entry.keyword {
       "drop" => set_once(edit drops, read_end(entry), read_count(entry), entry)
+      "judges" => {
+        count = read_judges(entry)
+        if judges is not none { fail entry.mistake("'judges' is stated twice") }
+        judges = count
+      }
       "round" => set_once(edit roundings, read_step(entry), read_mode(entry), entry)
       else => {
         kind = Kind.from_name(entry.keyword) else fail entry.mistake(
-          "expected drop, round, element or component, not '{entry.keyword}'"
+          "expected drop, judges, round, element or component, not '{entry.keyword}'"
         )
         set_once(edit items, read_item(kind, entry), read_item_rule(kind, entry), entry)
       }
@@ -63,7 +76,7 @@ pub fn parse(text: Str) -> Rulebook {
   })
 
   trim = Trim { lowest: stated_drop(drops, :lowest), highest: stated_drop(drops, :highest) }
-  Rulebook { trim, items, roundings }
+  Rulebook { trim, judges, items, roundings }
 }
 
 fn set_once<K: Key, V>(edit rules: Map<K, V>, take key: K, take value: V, entry: Entry) {
@@ -87,6 +100,14 @@ fn read_count(entry: Entry) -> Size {
 
   if entry.value.to_int() is some(number) and Size.of(number) is some(count) { return count }
   fail entry.mistake("'{entry.value}' isn't a possible number of marks")
+}
+
+fn read_judges(entry: Entry) -> JudgeCount {
+  claim if succeeds { parsed_int(entry.value) == result }
+
+  if not entry.name.is_empty() { fail entry.mistake("expected 'judges: NUMBER'") }
+  if entry.value.to_int() is some(number) and JudgeCount.of(number) is some(count) { return count }
+  fail entry.mistake("'{entry.value}' isn't a possible number of judges")
 }
 
 fn read_step(entry: Entry) -> Step {

@@ -42,7 +42,7 @@ test "any step can be rounded in any mode" (step: Step, mode: Mode) {
 expect refusal("") == "there's no line such as 'drop lowest: 1'"
 expect refusal("drop lowest: 1") == "there's no line such as 'drop highest: 1'"
 expect refusal("drop: 1") == "1: expected 'drop lowest' or 'drop highest'"
-expect refusal("trim: 1") == "1: expected drop, round, element or component, not 'trim'"
+expect refusal("trim: 1") == "1: expected drop, judges, round, element or component, not 'trim'"
 expect refusal("element: multiplier 1") == "1: this element has no name"
 expect refusal("element 2A: multiplier 0,5") == "1: '0,5' isn't a number such as 3, -0.25 or 2/3"
 
@@ -87,4 +87,19 @@ test "a mixed number is refused wherever a rulebook has a number" {
     "component Style: multiplier 1 1/2",
   )
   expect parse(line) fails Mistake { line_number: 1, .. }
+}
+
+test "the number of judges may be stated anywhere, or not at all" (judges: JudgeCount) {
+  var stated: List<Text> = ["drop lowest: 1", "drop highest: 1"]
+  expect parse(stated.join("\n")).judges is none
+  stated.insert(each(0..=2), "judges: {judges}")
+  expect parse(stated.join("\n")).judges == judges
+}
+
+expect refusal("judges element: 5") == "1: expected 'judges: NUMBER'"
+expect refusal("judges: 5\njudges: 5") == "2: 'judges' is stated twice"
+
+test "the number of judges is a whole number, 1 or more" {
+  count = each("", "0", "-1", "1.5", "5.0", "five", "1 1/2", "99999999999999999999")
+  expect refusal("judges: {count}") == "1: '{count}' isn't a possible number of judges"
 }
