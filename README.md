@@ -45,6 +45,8 @@ multiplier, and an element may have a base value after it.
 
 ```
 judges: 5
+range element: -5 to 5 step 1
+range component: 0 to 10 step 0.25
 
 drop lowest: 1
 drop highest: 1
@@ -58,8 +60,15 @@ round component mean: half-away-from-zero
 round component score: half-away-from-zero
 ```
 
-`judges` is optional, and is a whole number, 1 or more. With it, every line of marks has to have
-exactly that many entries, so a mark that's left out is noticed.
+The `judges` and `range` lines catch typing slips, and change no score. Each is optional, and may be
+anywhere in the rulebook, once at most.
+- `judges` is a whole number, 1 or more. Every line of marks has to have exactly that many entries.
+- A `range` is for the marks of its own kind of item, and includes both ends. A mark outside it is
+  refused, even one that would be dropped. It says nothing about means, multipliers, base values or
+  scores.
+- `step` and its number may be left out. With them, a mark has to be the lower end plus a whole
+  number of steps, exactly. The step has to be above zero, and the lower end can't be above the
+  upper.
 
 A `round` line names a step, and how to round it. No other step is rounded, not even for printing.
 

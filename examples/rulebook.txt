@@ -1,4 +1,6 @@
 judges: 5
+range element: -5 to 5 step 1
+range component: 0 to 10 step 0.25
 
 drop lowest: 1
 drop highest: 1

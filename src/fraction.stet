@@ -26,6 +26,10 @@ pub spec fn Ratio.over(self, count: Int) -> Ratio {
   Ratio { top: @top, bottom: @bottom * count }
 }
 
+pub spec fn Ratio.is_multiple_of(self, unit: Ratio) -> Bool {
+  any count: Int { @equals(unit.times(Ratio { top: count, bottom: 1 })) }
+}
+
 pub spec fn exact_sum(terms: [Fraction]) -> Ratio {
   last = terms.last() else return Ratio { top: 0, bottom: 1 }
   exact_sum(terms[..terms.size - 1]).plus(last.value())
@@ -101,6 +105,15 @@ pub fn Fraction.is_below(self, other: Fraction) -> Bool {
   claim result == @value().is_below(other.value())
 
   @numerator.mul(other.denominator).compare(other.numerator.mul(@denominator)) < 0
+}
+
+pub fn Fraction.is_multiple_of(self, unit: Fraction) -> Bool {
+  require unit.numerator.sign() > 0
+  claim result == @value().is_multiple_of(unit.value())
+
+  division = @numerator.mul(unit.denominator).div_rem_floor(unit.numerator.mul(@denominator))
+    else panic("a unit isn't zero")
+  division.remainder.is_zero()
 }
 
 pub fn Fraction.plus(self, other: Fraction) -> Fraction {

@@ -9,6 +9,8 @@ expect sum([ratio(1, 2), ratio(1, 3), ratio(1, 6)]) == ratio(1, 1)
 expect sum([]) == Fraction.zero()
 expect ratio(-1, 2).is_below(ratio(-1, 3))
 expect not ratio(1, 2).is_below(ratio(2, 4))
+expect ratio(-3, 2).is_multiple_of(ratio(1, 6))
+expect not ratio(1, 6).is_multiple_of(ratio(1, 3))
 
 test "a fraction is in lowest terms" (numerator: i16, denominator: Denominator) {
   common = Int(numerator).gcd(denominator)

@@ -6,7 +6,7 @@ import ./names { NameKey }
 import ./notation { is_mixed_number, meaning, spells }
 import ./numeral
 import ./panel { Trim }
-import ./rulebook { Item, ItemRule, JudgeCount, Kind, Rulebook }
+import ./rulebook { Item, ItemRule, Kind, Rulebook }
 
 pub data MarkedItem { item: Item, rule: ItemRule, marks: List<Fraction> }
 
@@ -103,7 +103,7 @@ fn read_marked_item(entry: Entry, rules: Rulebook) -> MarkedItem {
 
   spec words = unicode.words(entry.value)
   claim if succeeds {
-    is_acceptable(words, rules.judges) and are_marks_of(words, result.marks)
+    is_acceptable(words, result.item.kind, rules) and are_marks_of(words, result.marks)
   }
 
   kind = Kind.from_name(entry.keyword)
@@ -111,16 +111,20 @@ fn read_marked_item(entry: Entry, rules: Rulebook) -> MarkedItem {
   item = rulebook.read_item(kind, entry)
   rule =
     rules.items.get(item) else fail entry.mistake("the rulebook has no {kind.name} '{entry.name}'")
-  MarkedItem { item, rule, marks: read_marks(entry, rules.judges) }
+  MarkedItem { item, rule, marks: read_marks(entry, kind, rules) }
 }
 
 // Whether a line with these words after its colon may be scored.
-spec fn is_acceptable(words: [Str], judges: JudgeCount?) -> Bool {
-  (judges is none or judges == words.size)
+spec fn is_acceptable(words: [Str], kind: Kind, rules: Rulebook) -> Bool {
+  (rules.judges is none or rules.judges == words.size)
     and (every at in 1..words.size { not is_mixed_number(words[at - 1], words[at]) })
     and every word in words {
-      if word == "-" { judges is not none } else { meaning(word) is not none }
+      if word == "-" { rules.judges is not none } else { is_mark(word, kind, rules) }
     }
+}
+
+spec fn is_mark(word: Str, kind: Kind, rules: Rulebook) -> Bool {
+  meaning(word) is some(number) and rules.allows(number, kind)
 }
 
 // Whether there's one mark for each word but a dash, with the value that's written.
@@ -129,9 +133,9 @@ spec fn are_marks_of(words: [Str], marks: [Fraction]) -> Bool {
   marks.size == given.size and every at, word in given { spells(word, marks[at]) }
 }
 
-fn read_marks(entry: Entry, judges: JudgeCount?) -> List<Fraction> {
+fn read_marks(entry: Entry, kind: Kind, rules: Rulebook) -> List<Fraction> {
   spec typed = unicode.words(entry.value)
-  claim succeeds == is_acceptable(typed, judges)
+  claim succeeds == is_acceptable(typed, kind, rules)
   claim if succeeds { are_marks_of(typed, result) }
 
   words = unicode.words(entry.value)
@@ -143,17 +147,28 @@ fn read_marks(entry: Entry, judges: JudgeCount?) -> List<Fraction> {
     }
 
     if words.get(at + 1) is some(next) { refuse_mixed_number(word, next, entry) }
-    if word == "-" and judges is not none { continue }  // This judge gave no mark.
-    marks.push(entry.read_number(word))
+    if word == "-" and rules.judges is not none { continue }  // This judge gave no mark.
+    marks.push(read_mark(word, entry, kind, rules))
   }
 
-  if judges is some(count) and words.size != count {
+  if rules.judges is some(count) and words.size != count {
     found = words.size.with_noun("entry", "entries")
     wanted = count.with_noun("judge", "judges")
     fail entry.mistake("this line has {found}, but the rulebook has {wanted}")
   }
 
   marks
+}
+
+fn read_mark(word: Str, entry: Entry, kind: Kind, rules: Rulebook) -> Fraction {
+  claim succeeds == is_mark(word, kind, rules)
+  claim if succeeds { spells(word, result) and rules.allows(result.value(), kind) }
+
+  mark = entry.read_number(word)
+  range = rules.ranges.get(kind) else return mark
+  if range.spans(mark) and range.is_on_step(mark) { return mark }
+  problem = if range.spans(mark) { "isn't on a step of" } else { "is outside" }
+  fail entry.mistake("'{word}' {problem} the {kind.name} range, '{range.wording}'")
 }
 
 fn refuse_mixed_number(first: Str, second: Str, entry: Entry) {

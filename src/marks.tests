@@ -239,3 +239,42 @@ test "a line needs one entry for each judge, and a dash is no mark" (entries: Li
     expect read_under("judges: {judges}", line) fails Mistake { line_number: 2, .. }
   }
 }
+
+const ranges = "range element: -5 to 5\nrange component: 0 to 10 step 0.25"
+
+expect refusal_under(ranges, "element 2A: 7 1/2").starts_with("2: '7 1/2' could be one")
+expect refusal_under(ranges, "element 2A: -5 +1/7 5") == "no mistake"
+
+expect refusal_under(ranges, "element 2A: 1 6 1")
+  == "2: '6' is outside the element range, '-5 to 5'"
+
+expect refusal_under(ranges, "component Style: 7 8.20")
+  == "2: '8.20' isn't on a step of the component range, '0 to 10 step 0.25'"
+
+test "a mark is allowed exactly when it's one of those that its range counts out" (
+  low: i8,
+  width: Part,
+  step: Divisor?,
+  denominator: Divisor,
+) {
+  // All of these count the same fraction of a point.
+  high = Int(low) + width
+  mark = Int(low) + each(-13..=25)
+  var allowed = List<Int>()
+  for count in Int(low)..=high by (step else 1) { allowed.push(count) }
+
+  (kind, item, other) = each(
+    ("element", "element 2A", "component Style"),
+    ("component", "component Style", "element 2A"),
+  )
+  ending = if step is some(size) { " step {size}/{denominator}" } else { "" }
+  rule = "range {kind}: {low}/{denominator} to {high}/{denominator}{ending}"
+  line = "{item}: {mark}/{denominator}"
+  if allowed.has(mark) {
+    expect read_under(rule, line) == read_under("", line)
+  } else {
+    expect read_under(rule, line) fails Mistake { line_number: 2, .. }
+  }
+
+  expect refusal_under(rule, "{other}: {mark}/{denominator}") == "no mistake"
+}

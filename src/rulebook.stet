@@ -1,10 +1,11 @@
 // A rulebook, and the file that states it.
 import unicode
-import ./fraction { Fraction }
+import ./fraction { Fraction, Ratio }
 import ./lines { Entry, Mistake }
 import ./names { NameKey }
 import ./notation { spells }
 import ./panel { Trim }
+import ./range { Increment, Range }
 import ./rounding { Mode }
 
 pub type Kind = element | component
@@ -28,8 +29,13 @@ pub type JudgeCount = Int where it >= 1
 pub data Rulebook {
   trim: Trim,
   judges: JudgeCount?,
+  ranges: Map<Kind, Range>,
   items: Map<Item, ItemRule>,
   roundings: Map<Step, Mode>,
+}
+
+pub spec fn Rulebook.allows(self, mark: Ratio, kind: Kind) -> Bool {
+  if @ranges.get(kind) is some(range) { range.allows(mark) }
 }
 
 pub fn Step.label(self) -> Text {
@@ -56,7 +62,7 @@ type End = lowest | highest
 
 pub fn parse(text: Str) -> Rulebook {
   var drops = Map<End, Size>(), items = Map<Item, ItemRule>(), roundings = Map<Step, Mode>()
-  var judges: JudgeCount? = none
+  var judges: JudgeCount? = none, ranges = Map<Kind, Range>()
   lines.each_entry(text, entry => {
     match entry.keyword {
       "drop" => set_once(edit drops, read_end(entry), read_count(entry), entry)
@@ -65,10 +71,11 @@ pub fn parse(text: Str) -> Rulebook {
         if judges is not none { fail entry.mistake("'judges' is stated twice") }
         judges = count
       }
+      "range" => set_once(edit ranges, read_range_kind(entry), read_range(entry), entry)
       "round" => set_once(edit roundings, read_step(entry), read_mode(entry), entry)
       else => {
         kind = Kind.from_name(entry.keyword) else fail entry.mistake(
-          "expected drop, judges, round, element or component, not '{entry.keyword}'"
+          "expected drop, judges, range, round, element or component, not '{entry.keyword}'"
         )
         set_once(edit items, read_item(kind, entry), read_item_rule(kind, entry), entry)
       }
@@ -76,7 +83,7 @@ pub fn parse(text: Str) -> Rulebook {
   })
 
   trim = Trim { lowest: stated_drop(drops, :lowest), highest: stated_drop(drops, :highest) }
-  Rulebook { trim, judges, items, roundings }
+  Rulebook { trim, judges, ranges, items, roundings }
 }
 
 fn set_once<K: Key, V>(edit rules: Map<K, V>, take key: K, take value: V, entry: Entry) {
@@ -108,6 +115,53 @@ fn read_judges(entry: Entry) -> JudgeCount {
   if not entry.name.is_empty() { fail entry.mistake("expected 'judges: NUMBER'") }
   if entry.value.to_int() is some(number) and JudgeCount.of(number) is some(count) { return count }
   fail entry.mistake("'{entry.value}' isn't a possible number of judges")
+}
+
+fn read_range_kind(entry: Entry) -> Kind {
+  claim if succeeds { result.name == entry.name }
+
+  Kind.from_name(entry.name)
+    else fail entry.mistake("expected 'range element' or 'range component'")
+}
+
+fn read_range(entry: Entry) -> Range {
+  // Each number is the one that's written in its place.
+  spec written = unicode.words(entry.value)
+  claim if succeeds {
+    written.size >= 3
+      and spells(written[0], result.low)
+      and written[1] == "to"
+      and spells(written[2], result.high)
+  }
+
+  claim if succeeds {
+    match result.step {
+      some(step) => written.size == 5 and written[3] == "step" and spells(written[4], step)
+      none => written.size == 3
+    }
+  }
+
+  // Some mark is always allowed.
+  claim if succeeds { result.allows(result.low.value()) }
+
+  words = unicode.words(entry.value)
+  if words is not [_, "to", _] | [_, "to", _, "step", _] {
+    fail entry.mistake("expected 'NUMBER to NUMBER' or 'NUMBER to NUMBER step NUMBER'")
+  }
+
+  low = entry.read_number(words[0])
+  high = entry.read_number(words[2])
+  if high.is_below(low) {
+    fail entry.mistake("the lower end, '{words[0]}', is above the upper end, '{words[2]}'")
+  }
+
+  step: Increment? = if words.get(4) is some(word) { read_increment(word, entry) } else { none }
+  Range { low, high, step, wording: words.join(" ") }
+}
+
+fn read_increment(word: Str, entry: Entry) -> Increment {
+  Increment.of(entry.read_number(word))
+    else fail entry.mistake("the step, '{word}', isn't above zero")
 }
 
 fn read_step(entry: Entry) -> Step {

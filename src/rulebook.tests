@@ -42,7 +42,10 @@ test "any step can be rounded in any mode" (step: Step, mode: Mode) {
 expect refusal("") == "there's no line such as 'drop lowest: 1'"
 expect refusal("drop lowest: 1") == "there's no line such as 'drop highest: 1'"
 expect refusal("drop: 1") == "1: expected 'drop lowest' or 'drop highest'"
-expect refusal("trim: 1") == "1: expected drop, judges, round, element or component, not 'trim'"
+
+expect refusal("trim: 1")
+  == "1: expected drop, judges, range, round, element or component, not 'trim'"
+
 expect refusal("element: multiplier 1") == "1: this element has no name"
 expect refusal("element 2A: multiplier 0,5") == "1: '0,5' isn't a number such as 3, -0.25 or 2/3"
 
@@ -65,8 +68,12 @@ test "the number to drop is a count" {
 }
 
 test "nothing can be stated twice" {
-  (key, value) =
-    each(("drop lowest", "1"), ("round total", "floor"), ("element 2A", "multiplier 1"))
+  (key, value) = each(
+    ("drop lowest", "1"),
+    ("round total", "floor"),
+    ("element 2A", "multiplier 1"),
+    ("range element", "0 to 1"),
+  )
   expect refusal("{key}: {value}\n{key}: {value}") == "2: '{key}' is stated twice"
 }
 
@@ -85,6 +92,8 @@ test "a mixed number is refused wherever a rulebook has a number" {
     "element 2A: multiplier 1 1/2",
     "element 2A: multiplier 1 base 3 1/2",
     "component Style: multiplier 1 1/2",
+    "range element: 0 to 7 1/2",
+    "range element: 0 to 9 step 1 1/2",
   )
   expect parse(line) fails Mistake { line_number: 1, .. }
 }
@@ -102,4 +111,41 @@ expect refusal("judges: 5\njudges: 5") == "2: 'judges' is stated twice"
 test "the number of judges is a whole number, 1 or more" {
   count = each("", "0", "-1", "1.5", "5.0", "five", "1 1/2", "99999999999999999999")
   expect refusal("judges: {count}") == "1: '{count}' isn't a possible number of judges"
+}
+
+test "each kind of item has its own range, or none" {
+  drops = "drop lowest: 0\ndrop highest: 0"
+  expect parse("range component:  1/2 to\t10 step 1/3\n{drops}").ranges == Map.of_pairs([
+    (
+      Kind.component,
+      Range {
+        low: ratio(1, 2),
+        high: ratio(10, 1),
+        step: ratio(1, 3),
+        wording: "1/2 to 10 step 1/3",
+      },
+    ),
+  ])
+  expect parse("{drops}\nrange element: -5 to -5.0").ranges == Map.of_pairs([
+    (
+      Kind.element,
+      Range { low: ratio(-5, 1), high: ratio(-5, 1), step: none, wording: "-5 to -5.0" },
+    ),
+  ])
+}
+
+expect refusal("range: 0 to 1") == "1: expected 'range element' or 'range component'"
+expect refusal("range element 2A: 0 to 1") == "1: expected 'range element' or 'range component'"
+expect refusal("range element: 5 to -5") == "1: the lower end, '5', is above the upper end, '-5'"
+expect refusal("range element: 0 to ten") == "1: 'ten' isn't a number such as 3, -0.25 or 2/3"
+
+test "a range has two ends, and perhaps a step" {
+  value = each("", "0", "0 to", "0 - 9", "0 to 9 step", "0 to 9 by 1", "0 to 9 step 1 step 1")
+  expect refusal("range element: {value}")
+    == "1: expected 'NUMBER to NUMBER' or 'NUMBER to NUMBER step NUMBER'"
+}
+
+test "a step is above zero" {
+  step = each("0", "-0", "0/3", "-0.25")
+  expect refusal("range element: 0 to 9 step {step}") == "1: the step, '{step}', isn't above zero"
 }

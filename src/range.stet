@@ -1,0 +1,22 @@
+// The marks that a judge may give.
+import ./fraction { Fraction, Ratio }
+
+pub type Increment = Fraction where it.numerator.sign() > 0
+
+// The wording is the rulebook's own, such as "0 to 10 step 0.25".
+pub data Range { low: Fraction, high: Fraction, step: Increment?, wording: Text }
+
+pub spec fn Range.allows(self, mark: Ratio) -> Bool {
+  not mark.is_below(@low.value())
+    and not @high.value().is_below(mark)
+    and if @step is some(step) { mark.minus(@low.value()).is_multiple_of(step.value()) }
+}
+
+pub fn Range.spans(self, mark: Fraction) -> Bool {
+  not mark.is_below(@low) and not @high.is_below(mark)
+}
+
+pub fn Range.is_on_step(self, mark: Fraction) -> Bool {
+  step = @step else return true
+  mark.minus(@low).is_multiple_of(step)
+}
