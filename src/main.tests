@@ -122,7 +122,9 @@ test "a damaged file is scored or refused, and never crashes the program" (
   position: u16,
   new_byte: u8?,
 ) with scenarios {
-  var rulebook_bytes = concat([rules, "element 2A: multiplier 1/3 base 3.30\nround total: floor"])
+  checks = each("", "judges: 3\nrange element: -1 to 2 step 1/2\nrange component: 0 to 10\n")
+  var rulebook_bytes =
+    concat([checks, rules, "element 2A: multiplier 1/3 base 3.30\nround total: floor"])
   var marks_bytes = copy "competitor: Zoë\nelement 2A: -1 +2 +1/2\ncomponent Style: 7.5 8 9".bytes
   edit damaged = if damages_rulebook { rulebook_bytes } else { marks_bytes }
   index = Int(position) % damaged.size
@@ -215,8 +217,102 @@ test "a fraction that can't be part of a mixed number is a mark" with scenarios 
 
 test "seven and a half, typed as 7 1/2, isn't scored as two marks" with scenarios {
   expect_run(
-    rules,
-    "competitor: Ada\ncomponent Style: 7 1/2 7 1/2 8 7 8",
-    refusal("marks:2: '7 1/2' could be one mark or two; write 7.5 for one, or 7 +1/2 for two"),
+    skating_rules,
+    "competitor: Ada\nelement 3Lz: 1 2 2\ncomponent Skills: 7 1/2 7 1/2 8 7 8\n",
+    refusal("marks:3: '7 1/2' could be one mark or two; write 7.5 for one, or 7 +1/2 for two"),
+  )
+}
+
+const panel_rules = """
+  judges: 5
+  range element: -5 to 5 step 1
+  range component: 0 to 10 step 0.25
+  {skating_rules}
+  """
+
+test "dashes are no marks, and a short panel costs only its own competitor" with scenarios {
+  marks_text = """
+    competitor: Ada
+    element 3Lz: -5 - 5 -1 -2
+    component Skills: 10 0 7.25 15/2 8.00
+
+    competitor: Bo
+    element 3Lz: - 1 - 2 -
+    component Skills: 7 7 - 7.5 7.25
+
+    """
+  expect_run(panel_rules, marks_text, CommandResult {
+    exit_code: 1,
+    stdout: """
+      Ada
+        Item                Marks (dropped)               Mean  Multiplier          Product  Base  Score
+        3Lz                 (-5) -2 -1 (5)               -1.50        0.59  -0.885 -> -0.89  5.90   5.01
+        Element subtotal                                                                            5.01
+        Skills              (0) 7.25 7.5 8 (10)  91/12 -> 7.58        2.00            15.16        15.16
+        Component subtotal                                                                         15.16
+        Total: 20.17
+
+      Bo
+        Item                Marks (dropped)            Mean  Multiplier  Product  Base     Score
+        3Lz                 1 2                                                         no score
+        Element subtotal                                                                no score
+        Skills              (7) 7 7.25 (7.5)  7.125 -> 7.13        2.00    14.26           14.26
+        Component subtotal                                                                 14.26
+        No score for element 3Lz: it has 2 marks, and needs 3 to leave one after dropping the 1 lowest and 1 highest.
+        Total: no score
+
+      """,
+    stderr: "panelscore: 1 competitor has no total\n",
+  })
+}
+
+test "a mark that's out of range is refused, even if it would be dropped" with scenarios {
+  expect_run(
+    panel_rules,
+    "competitor: Ada\ncomponent Skills: 7 7 8 8 8\ncompetitor: Bo\ncomponent Skills: 7 7 85 8 8\n",
+    refusal("marks:4: '85' is outside the component range, '0 to 10 step 0.25'"),
+  )
+}
+
+test "a mark that's left out is noticed" with scenarios {
+  expect_run(
+    panel_rules,
+    "competitor: Ada\nelement 3Lz: 1 2 2 1\ncomponent Skills: 7 7 8 8 8\n",
+    refusal("marks:2: this line has 4 entries, but the rulebook has 5 judges"),
+  )
+}
+
+test "a last line that's cut short is noticed if it breaks a rule" with scenarios {
+  expect_run(
+    panel_rules,
+    "competitor: Ada\nelement 3Lz: 1 2 2 1 1\ncomponent Skills: 8 8.25 8.5 8.5 8.2",
+    refusal("marks:3: '8.2' isn't on a step of the component range, '0 to 10 step 0.25'"),
+  )
+}
+
+test "steps count from the lower end, and a range is only for its own kind" with scenarios {
+  expect_run(
+    "{skating_rules}range component: 1/2 to 10 step 1/3\n",
+    "competitor: Ada\nelement 3Lz: 20 20 20\ncomponent Skills: 0.5 5/6 1.5 59/6\n",
+    CommandResult {
+      stdout: """
+        Ada
+          Item                Marks (dropped)              Mean  Multiplier  Product  Base  Score
+          3Lz                 (20) 20 (20)                20.00        0.59    11.80  5.90  17.70
+          Element subtotal                                                                  17.70
+          Skills              (0.5) 5/6 1.5 (59/6)  7/6 -> 1.17        2.00     2.34         2.34
+          Component subtotal                                                                 2.34
+          Total: 20.04
+
+        """,
+    },
+  )
+}
+
+test "a range that runs backward is refused in the rulebook" with scenarios {
+  expect_run(
+    "{skating_rules}range element: 5 to -5\n",
+    "competitor: Ada\ncomponent Skills: 7 7 8 8 8\n",
+    refusal("rules:7: the lower end, '5', is above the upper end, '-5'"),
   )
 }

@@ -1,5 +1,5 @@
 #!/usr/bin/env python3
-"""Compares the built program's breakdowns with a plain model, on random and large competitions."""
+"""Compares the built program's breakdowns and refusals with a plain model, on random and large competitions."""
 import math
 import os
 import random
@@ -125,9 +125,59 @@ class Competition:
             rng.shuffle(names)
             panels = [[draw(rng) for _ in range(rng.choice(panel_sizes))] for _ in names]
             self.routines.append(list(zip(names, panels)))
+        self.judges = None
+        self.ranges = {}  # (low, high, step) for each kind
+
+    def add_checks(self, rng):
+        """States a panel's size and ranges that all of the marks fit, with dashes for absent judges."""
+        lines = [line for routine in self.routines for line in routine]
+        if rng.random() < 0.7:
+            self.judges = max(len(marks) for _, marks in lines) + rng.randint(1, 2)
+            for _, marks in lines:
+                while len(marks) < self.judges:
+                    marks.insert(rng.randint(0, len(marks)), "-")
+        for kind in KINDS:
+            given = [mark for name, marks in lines if self.rules[name][0] == kind for mark in marks]
+            values = {Fraction(mark) for mark in given if mark != "-"}
+            if values and rng.random() < 0.7:
+                low = min(values)
+                step = Fraction(1, math.lcm(*((value - low).denominator for value in values)))
+                self.ranges[kind] = (low, max(values), rng.choice([None, step, step]))
+
+    def make_slip(self, rng):
+        """Changes one line of marks, in a way that the rulebook may or may not rule out."""
+        name, marks = rng.choice([line for routine in self.routines for line in routine])
+        low, high, step = self.ranges.get(self.rules[name][0], (0, 0, None))
+        nudge = rng.choice([step or 1, Fraction(1, 10**70)]) * rng.choice([-1, 1])
+        word = rng.choice(["-", written(Fraction(low + nudge)), written(Fraction(high + nudge))])
+        at = rng.randint(0, len(marks))
+        marks[at : at + rng.choice([0, 1, 1, 1])] = rng.choice([[], [word], [word], [word]])
+
+    def allows(self, name, marks):
+        if len(marks) != self.judges if self.judges else "-" in marks:
+            return False
+        if self.rules[name][0] not in self.ranges:
+            return True
+        low, high, step = self.ranges[self.rules[name][0]]
+        values = [Fraction(mark) for mark in marks if mark != "-"]
+        return all(low <= value <= high and (not step or (value - low) % step == 0) for value in values)
+
+    def first_refused_line(self):
+        line_number = 0
+        for routine in self.routines:
+            line_number += 1
+            for name, marks in routine:
+                line_number += 1
+                if not self.allows(name, marks):
+                    return line_number
+        return None
 
     def write_files(self):
         with open("rulebook", "w") as file:
+            if self.judges:
+                print(f"judges: {self.judges}", file=file)
+            for kind, (low, high, step) in self.ranges.items():
+                print(f"range {kind}: {low} to {high}", f"step {step}" if step else "", file=file)
             print(f"drop lowest: {self.lowest}\ndrop highest: {self.highest}", file=file)
             for name, (kind, multiplier, base) in self.rules.items():
                 print(f"{kind} {name}: multiplier {multiplier}", f"base {base}" if base else "", file=file)
@@ -165,6 +215,7 @@ class Competition:
     def breakdown(self, routine):
         """Returns the words of each line below the headings."""
         missing = [name for name in ["Skills", "Style"] if name not in dict(routine)]
+        routine = [(name, [mark for mark in marks if mark != "-"]) for name, marks in routine]
         routine = routine + [(name, []) for name in missing]
         rows, explanations, subtotals = [], [], []
         for kind in KINDS:
@@ -195,11 +246,20 @@ class Competition:
         )
 
 
-def check(seed, draw, competitor_count, element_counts, panel_sizes):
-    competition = Competition(random.Random(seed), draw, competitor_count, element_counts, panel_sizes)
-    case = f"seed {seed} of {draw.__name__}"
+def check(seed, draw, competitor_count, element_counts, panel_sizes, has_checks=False, has_slip=False):
+    rng = random.Random(seed)
+    competition = Competition(rng, draw, competitor_count, element_counts, panel_sizes)
+    if has_checks:
+        competition.add_checks(rng)
+    if has_slip:
+        competition.make_slip(rng)
+    case = f"seed {seed} of {draw.__name__}, {has_checks=}, {has_slip=}"
     competition.write_files()
     run = subprocess.run([os.environ["PROGRAM"], "rulebook", "marks"], capture_output=True, text=True)
+    if line_number := competition.first_refused_line():
+        assert (run.returncode, run.stdout) == (2, ""), case
+        assert run.stderr.startswith(f"panelscore: marks:{line_number}: "), (case, run.stderr)
+        return
     blocks = run.stdout.split("\n\n")
     assert len(blocks) == competitor_count, (case, run.stderr)
     unscored = 0
@@ -218,9 +278,11 @@ PANEL_SIZES = [0, 2, 3, 4] + [5, 6, 7, 8, 9] * 3
 for draw, runs in [(short_number, 300), (long_number, 60), (near_miss, 60), (word_edge, 60), (any_number, 60)]:
     for seed in range(runs):
         check(seed, draw, competitor_count=4, element_counts=range(4), panel_sizes=PANEL_SIZES)
+        check(seed, draw, 4, range(4), PANEL_SIZES, has_checks=True, has_slip=seed % 3 > 0)
 
 # Nothing limits the input's size, so these go far past a real competition in each direction.
 check(1, short_number, competitor_count=1000, element_counts=[12], panel_sizes=[9])
 check(2, short_number, competitor_count=1, element_counts=[10_000], panel_sizes=range(5, 15))
 check(3, short_number, competitor_count=1, element_counts=[1], panel_sizes=[20_000])
 check(4, huge_number, competitor_count=1, element_counts=[2], panel_sizes=[5])
+check(5, short_number, competitor_count=1, element_counts=[1], panel_sizes=[20_000], has_checks=True)
