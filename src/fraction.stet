@@ -27,7 +27,7 @@ pub spec fn Ratio.over(self, count: Int) -> Ratio {
 }
 
 pub spec fn Ratio.is_multiple_of(self, unit: Ratio) -> Bool {
-  any count: Int { @equals(unit.times(Ratio { top: count, bottom: 1 })) }
+  any count: Ratio { count.bottom == 1 and @equals(unit.times(count)) }
 }
 
 pub spec fn exact_sum(terms: [Fraction]) -> Ratio {
@@ -68,6 +68,14 @@ fn cancel(number: Integer, factor: Integer) -> Integer {
 
   division = number.div_rem_floor(factor) else panic("a common factor isn't zero")
   division.quotient
+}
+
+// Whether a value is a multiple doesn't depend on how it's written.
+pub proof fn equals_are_multiples_alike(first: Ratio, second: Ratio, unit: Ratio) {
+  require first.equals(second)
+  claim first.is_multiple_of(unit) == second.is_multiple_of(unit)
+
+  prove every other: Ratio { first.equals(other) == second.equals(other) }
 }
 
 // There's one way to store each value, so `==` tells whether two fractions are the same number.
@@ -113,6 +121,8 @@ pub fn Fraction.is_multiple_of(self, unit: Fraction) -> Bool {
 
   division = @numerator.mul(unit.denominator).div_rem_floor(unit.numerator.mul(@denominator))
     else panic("a unit isn't zero")
+  spec count = Ratio { top: division.quotient.value(), bottom: 1 }
+  prove if division.remainder.is_zero() { @value().equals(unit.value().times(count)) }
   division.remainder.is_zero()
 }
 

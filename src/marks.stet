@@ -12,12 +12,16 @@ pub data MarkedItem { item: Item, rule: ItemRule, marks: List<Fraction> }
 
 pub fn MarkedItem.label(self) -> Text { "{@item.kind.name} {@rule.name}" }
 
+pub spec fn MarkedItem.is_in_range(self, rules: Rulebook) -> Bool {
+  every mark in @marks { rules.allows(mark.value(), @item.kind) }
+}
+
 // An element may be here any number of times. A component has no marks if the file has no line for
 // it.
 pub data Competitor { name: Text, items: List<MarkedItem> }
 
-// Whether each item has the rulebook's own multiplier and base value, and each of the rulebook's
-// components is here exactly once.
+// Whether each item has the rulebook's own multiplier and base value and only marks that it allows,
+// and each of the rulebook's components is here exactly once.
 pub spec fn Competitor.follows(self, rules: Rulebook) -> Bool {
   @has_rules_from(rules) and every item, _ in rules.items {
     if item.kind == :component { @times_listed(item) == 1 }
@@ -25,7 +29,9 @@ pub spec fn Competitor.follows(self, rules: Rulebook) -> Bool {
 }
 
 pub spec fn Competitor.has_rules_from(self, rules: Rulebook) -> Bool {
-  every marked in @items { rules.items.get(marked.item) == marked.rule }
+  every marked in @items {
+    rules.items.get(marked.item) == marked.rule and marked.is_in_range(rules)
+  }
 }
 
 pub spec fn Competitor.times_listed(self, item: Item) -> Int {
@@ -96,7 +102,10 @@ fn read_name(entry: Entry) -> Text {
 }
 
 fn read_marked_item(entry: Entry, rules: Rulebook) -> MarkedItem {
-  claim if succeeds { rules.items.get(result.item) == result.rule }
+  claim if succeeds {
+    rules.items.get(result.item) == result.rule and result.is_in_range(rules)
+  }
+
   claim if succeeds {
     result.item.kind.name == entry.keyword and result.item.key == NameKey(entry.name)
   }
@@ -137,6 +146,9 @@ fn read_marks(entry: Entry, kind: Kind, rules: Rulebook) -> List<Fraction> {
   spec typed = unicode.words(entry.value)
   claim succeeds == is_acceptable(typed, kind, rules)
   claim if succeeds { are_marks_of(typed, result) }
+  claim if succeeds {
+    every mark in result { rules.allows(mark.value(), kind) }
+  }
 
   words = unicode.words(entry.value)
   var marks = List<Fraction>()
@@ -166,6 +178,7 @@ fn read_mark(word: Str, entry: Entry, kind: Kind, rules: Rulebook) -> Fraction {
 
   mark = entry.read_number(word)
   range = rules.ranges.get(kind) else return mark
+  proof range.treats_equals_alike(mark.value(), meaning(word) else mark.value())
   if range.spans(mark) and range.is_on_step(mark) { return mark }
   problem = if range.spans(mark) { "isn't on a step of" } else { "is outside" }
   fail entry.mistake("'{word}' {problem} the {kind.name} range, '{range.wording}'")

@@ -156,6 +156,10 @@ fn read_range(entry: Entry) -> Range {
   }
 
   step: Increment? = if words.get(4) is some(word) { read_increment(word, entry) } else { none }
+  prove if step is some(size) {
+    low.value().minus(low.value()).equals(size.value().times(Ratio { top: 0, bottom: 1 }))
+  }
+
   Range { low, high, step, wording: words.join(" ") }
 }
 
