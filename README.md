@@ -116,6 +116,11 @@ two. The rule is that a word with a slash, no sign and a value below 1 can't com
 word that's only digits, with or without a sign. So `7 15/2`, `7 -1/2` and `7.0 1/2` are each two
 marks.
 
+Some slips still get through. A missing or doubled element line can't be noticed, since skaters do
+different elements and may repeat one. A file needn't end with a line break, so a last line that's
+cut short is noticed only if it breaks one of the rules above: `8.2` for `8.25` is off the step, but
+`1` for `10` is scored.
+
 ## What's proved, and what isn't
 
 These are proved for numbers, panels and competitions of any size.
@@ -123,12 +128,16 @@ These are proved for numbers, panels and competitions of any size.
 **Reading**
 - A word counts as a number exactly when it's written like `3`, `-0.25` or `+2/3` and doesn't divide
   by zero. It gets exactly the value that's written.
-- Each word after the colon in a line of marks becomes one mark. A multiplier or a base value is the
-  number that follows its name.
+- The words after the colon in a line of marks are accepted exactly when there's one for each of the
+  rulebook's judges, if it has `judges`, no two form a pair like `7 1/2`, and each is a number that's
+  within any range for its kind and on its step, or else a dash under `judges`.
+- Each of those words but a dash becomes one mark, and a dash becomes none. A multiplier or a base
+  value is the number that follows its name.
 - A `drop` line gives the end and the count that are written on it, and a `round` line gives the
-  step and the mode that are written on it.
+  step and the mode that are written on it. A `judges` line gives its count, and a `range` line its
+  kind, ends and step. A range is accepted only if it allows its own lower end.
 - Every competitor gets each of the rulebook's components exactly once, and every item gets the
-  rulebook's own multiplier and base value.
+  rulebook's own multiplier and base value. No mark that's out of range or off its step is scored.
 
 **Scoring,** for the rules and marks that were read
 - Exactly the stated numbers of marks are dropped, even when judges tie, and they're the lowest and
@@ -151,6 +160,8 @@ These are proved for numbers, panels and competitions of any size.
   no score, and then with the total.
 - Unless output is lost, each competitor's breakdown is printed once, in order. The exit code is
   then 0 if everyone has a total, and 1 if not.
+- If writing the scores or the help fails, the exit code is 3, unless a closed pipe has already
+  ended the program.
 
 The proofs take the claims of Stet's standard and big-number libraries as given. They don't rule out
 a crash, such as running out of memory. That no divisor is zero, and that indexes and machine
@@ -158,9 +169,10 @@ integers stay in range, is checked at run time wherever the compiler can't prove
 
 These are only tested:
 - Splitting the files into lines and words, and filing each line under the right competitor, item or
-  step. So it's only tested that no element's line is lost on the way in.
+  step. So it's only tested that no element's line is lost on the way in, and that every line's
+  entries are counted.
 - Gathering the rulebook's lines into one set of rules, accepting every valid file, and reporting a
-  mistake with its file and line.
+  mistake with its file and line. What a refusal says is only tested too.
 - Telling whether two names are the same.
 - That the table's cells are printed and lined up, and what an explanation says, including its
   numbers.
@@ -169,4 +181,5 @@ These are only tested:
 
 test/model.py compares every word of each breakdown's rows and total with a separate model's, on
 random competitions and very large ones. Its numbers include long decimals, ones that are a hair
-from a tie or an exact half, and ones with thousands of digits.
+from a tie or an exact half, and ones with thousands of digits. It also makes slips in the marks,
+and checks which of them are refused, and at which line.
