@@ -74,8 +74,6 @@ fn cancel(number: Integer, factor: Integer) -> Integer {
 pub proof fn equals_are_multiples_alike(first: Ratio, second: Ratio, unit: Ratio) {
   require first.equals(second)
   claim first.is_multiple_of(unit) == second.is_multiple_of(unit)
-
-  prove every other: Ratio { first.equals(other) == second.equals(other) }
 }
 
 // There's one way to store each value, so `==` tells whether two fractions are the same number.

@@ -23,11 +23,6 @@ pub fn Range.is_on_step(self, mark: Fraction) -> Bool {
 
   step = @step else return true
   offset = mark.minus(@low)
-  proof fraction.equals_are_multiples_alike(
-    offset.value(),
-    mark.value().minus(@low.value()),
-    step.value(),
-  )
   offset.is_multiple_of(step)
 }
 
