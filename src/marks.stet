@@ -152,6 +152,7 @@ fn read_marks(entry: Entry, kind: Kind, rules: Rulebook) -> List<Fraction> {
 
   words = unicode.words(entry.value)
   var marks = List<Fraction>()
+  marks.reserve(words.size)
   for at, word in words {
     invariant are_marks_of(words[..at], marks)
     invariant every seen in 1..min(at + 1, words.size) {
