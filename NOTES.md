@@ -19,6 +19,11 @@ None.
 8. Nobody is scored from a file that has a mark, or a count of entries, that its rulebook rules out.
 9. Those checks only refuse. A file that passes them is scored from its marks alone, as it would be
    without them, and a dash never counts as a mark.
+10. The standings list everyone exactly once.
+11. Among the placed who skated the same segments, a higher exact sum always has a better place, and
+    reordering competitors in the files never changes a place.
+12. Each segment's score in the standings is the total that its breakdown gives.
+13. Whoever is cut keeps that place and sum for good, and isn't scored in a later segment.
 
 ## Other rules that a user would notice
 - A panel has too few marks when none would be left after trimming. One remaining mark is its own
@@ -51,8 +56,16 @@ None.
   that file's first line joins the comment.
 - Invisible characters at the start of a line are skipped, so files with byte-order marks can be
   joined. Elsewhere, outside a name or a comment, one is refused, and the message gives its code.
-- Only the first mistake in the files is reported. A line of marks is checked from left to right,
-  and its entries are counted last.
+- Only the first mistake in the files is reported, in the order of the command line. A cut
+  competitor's line is a mistake like any other. A line of marks is checked from left to right, and
+  its entries are counted last.
 - A breakdown lists elements before components, each in the order of the marks file. Missing
   components come last, in the rulebook's order.
-- Control characters in a name are printed as U+FFFD.
+- Control characters in a name are printed as U+FFFD. In a table, the invisible direction marks,
+  such as U+200E, are left out.
+- `advance` is written like `judges`, so `4.0` is refused, but it may be of any size.
+- Someone who loses a tie-break at the line is cut, and so gives the winner no `tie-break` note,
+  even after the last segment.
+- A competitor with no place isn't cut, so they may skate every later segment. Their ranks there
+  push others' ranks down, but never change anyone's place.
+- Every marks file needs a competitor, so a segment that nobody has skated yet can't be given.
