@@ -316,3 +316,51 @@ test "a range that runs backward is refused in the rulebook" with scenarios {
     refusal("rules:7: the lower end, '5', is above the upper end, '-5'"),
   )
 }
+
+const short_rules = """
+  drop lowest: 0
+  drop highest: 0
+  element 2A: multiplier 1 base 3
+  component Skills: multiplier 1
+
+  """
+
+// A competitor's lines, with the marks for one element and one component.
+fn skater(name: Str, jump: Str, skills: Str) -> Text {
+  "competitor: {name}\nelement 2A: {jump}\ncomponent Skills: {skills}\n"
+}
+
+test "a tie-break and a cut change no breakdown" with scenarios {
+  expect_run(
+    "{short_rules}tie-break: element\nadvance: 1\n",
+    skater("Bo", "0", "7") + skater("Ada", "1", "8"),
+    CommandResult {
+      stdout: """
+        Bo
+          Item                Marks (dropped)  Mean  Multiplier  Product  Base  Score
+          2A                  0                0.00        1.00     0.00  3.00   3.00
+          Element subtotal                                                       3.00
+          Skills              7                7.00        1.00     7.00         7.00
+          Component subtotal                                                     7.00
+          Total: 10.00
+
+        Ada
+          Item                Marks (dropped)  Mean  Multiplier  Product  Base  Score
+          2A                  1                1.00        1.00     1.00  3.00   4.00
+          Element subtotal                                                       4.00
+          Skills              8                8.00        1.00     8.00         8.00
+          Component subtotal                                                     8.00
+          Total: 12.00
+
+        """,
+    },
+  )
+}
+
+test "a tie-break and a cut are checked even for breakdowns" with scenarios {
+  expect_run(
+    "{short_rules}advance: 0\n",
+    skater("Bo", "0", "7"),
+    refusal("rules:5: '0' isn't a whole number from 1"),
+  )
+}

@@ -21,6 +21,12 @@ pub fn read(text: Str) -> Fraction? {
   Fraction(Integer.from_sign_and_magnitude(is_negative, numerator), denominator.to_integer())
 }
 
+// Reads a number that's only digits, after any sign.
+pub fn read_whole(text: Str) -> Integer? {
+  if text.has('/') or text.has('.') { return none }
+  read(text)?.numerator
+}
+
 // If two words in a row could be taken for one number, as 7 1/2 could, returns that number.
 pub fn read_mixed(first: Str, second: Str) -> Fraction? {
   claim (result is not none) == is_mixed_number(first, second)

@@ -1,9 +1,11 @@
 // A rulebook, and the file that states it.
+import big { Integer }
 import unicode
 import ./fraction { Fraction, Ratio }
 import ./lines { Entry, Mistake }
 import ./names { NameKey }
 import ./notation { spells }
+import ./numeral
 import ./panel { Trim }
 import ./range { Increment, Range }
 import ./rounding { Mode }
@@ -26,12 +28,17 @@ pub type Step =
 
 pub type JudgeCount = Int where it >= 1
 
+// The last place that goes on after a segment.
+pub type Cutoff = Integer where it.sign() > 0
+
 pub data Rulebook {
   trim: Trim,
   judges: JudgeCount?,
   ranges: Map<Kind, Range>,
   items: Map<Item, ItemRule>,
   roundings: Map<Step, Mode>,
+  tie_break: Kind?,  // the subtotal that ranks equal totals
+  advance: Cutoff?,
 }
 
 pub spec fn Rulebook.allows(self, mark: Ratio, kind: Kind) -> Bool {
@@ -60,36 +67,41 @@ fn all_steps() -> List<Step> {
 
 type End = lowest | highest
 
+const keywords = "drop, judges, range, round, tie-break, advance, element or component"
+
 pub fn parse(text: Str) -> Rulebook {
   var drops = Map<End, Size>(), items = Map<Item, ItemRule>(), roundings = Map<Step, Mode>()
   var judges: JudgeCount? = none, ranges = Map<Kind, Range>()
+  var tie_break: Kind? = none, advance: Cutoff? = none
   lines.each_entry(text, entry => {
     match entry.keyword {
       "drop" => set_once(edit drops, read_end(entry), read_count(entry), entry)
-      "judges" => {
-        count = read_judges(entry)
-        if judges is not none { fail entry.mistake("'judges' is stated twice") }
-        judges = count
-      }
+      "judges" => fill_once(edit judges, read_judges(entry), entry)
       "range" => set_once(edit ranges, read_range_kind(entry), read_range(entry), entry)
       "round" => set_once(edit roundings, read_step(entry), read_mode(entry), entry)
+      "tie-break" => fill_once(edit tie_break, read_tie_break(entry), entry)
+      "advance" => fill_once(edit advance, read_advance(entry), entry)
       else => {
-        kind = Kind.from_name(entry.keyword) else fail entry.mistake(
-          "expected drop, judges, range, round, element or component, not '{entry.keyword}'"
-        )
+        kind = Kind.from_name(entry.keyword)
+          else fail entry.mistake("expected {keywords}, not '{entry.keyword}'")
         set_once(edit items, read_item(kind, entry), read_item_rule(kind, entry), entry)
       }
     }
   })
 
   trim = Trim { lowest: stated_drop(drops, :lowest), highest: stated_drop(drops, :highest) }
-  Rulebook { trim, judges, ranges, items, roundings }
+  Rulebook { trim, judges, ranges, items, roundings, tie_break, advance }
 }
 
 fn set_once<K: Key, V>(edit rules: Map<K, V>, take key: K, take value: V, entry: Entry) {
   if rules.put(key, value) is not none {
     fail entry.mistake("'{entry.keyword} {entry.name}' is stated twice")
   }
+}
+
+fn fill_once<V>(edit rule: V?, take value: V, entry: Entry) {
+  if rule is not none { fail entry.mistake("'{entry.keyword}' is stated twice") }
+  rule = value
 }
 
 fn stated_drop(drops: Map<End, Size>, end: End) -> Size {
@@ -115,6 +127,22 @@ fn read_judges(entry: Entry) -> JudgeCount {
   if not entry.name.is_empty() { fail entry.mistake("expected 'judges: NUMBER'") }
   if entry.value.to_int() is some(number) and JudgeCount.of(number) is some(count) { return count }
   fail entry.mistake("'{entry.value}' isn't a possible number of judges")
+}
+
+fn read_tie_break(entry: Entry) -> Kind {
+  claim if succeeds { result.name == entry.value }
+
+  if entry.name.is_empty() and Kind.from_name(entry.value) is some(kind) { return kind }
+  fail entry.mistake("expected 'tie-break: element' or 'tie-break: component'")
+}
+
+fn read_advance(entry: Entry) -> Cutoff {
+  if not entry.name.is_empty() { fail entry.mistake("expected 'advance: NUMBER'") }
+  if numeral.read_whole(entry.value) is some(number) and Cutoff.of(number) is some(cutoff) {
+    return cutoff
+  }
+
+  fail entry.mistake("'{entry.value}' isn't a whole number from 1")
 }
 
 fn read_range_kind(entry: Entry) -> Kind {

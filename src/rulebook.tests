@@ -44,7 +44,7 @@ expect refusal("drop lowest: 1") == "there's no line such as 'drop highest: 1'"
 expect refusal("drop: 1") == "1: expected 'drop lowest' or 'drop highest'"
 
 expect refusal("trim: 1")
-  == "1: expected drop, judges, range, round, element or component, not 'trim'"
+  == "1: expected drop, judges, range, round, tie-break, advance, element or component, not 'trim'"
 
 expect refusal("element: multiplier 1") == "1: this element has no name"
 expect refusal("element 2A: multiplier 0,5") == "1: '0,5' isn't a number such as 3, -0.25 or 2/3"
@@ -149,3 +149,30 @@ test "a step is above zero" {
   step = each("0", "-0", "0/3", "-0.25")
   expect refusal("range element: 0 to 9 step {step}") == "1: the step, '{step}', isn't above zero"
 }
+
+const no_drops = "drop lowest: 0\ndrop highest: 0"
+
+expect parse(no_drops).tie_break is none and parse(no_drops).advance is none
+
+test "a tie-break names either kind" (kind: Kind) {
+  expect parse("tie-break: {kind.name}\n{no_drops}").tie_break == kind
+}
+
+test "a tie-break names nothing else" {
+  line = each("tie-break:", "tie-break: total", "tie-break: Element", "tie-break element: element")
+  expect refusal(line) == "1: expected 'tie-break: element' or 'tie-break: component'"
+}
+
+test "any number may advance" {
+  count = each("1", "24", "99999999999999999999")
+  expect parse("{no_drops}\nadvance: {each("", "+", "0")}{count}").advance?.decimal() == count
+}
+
+test "the number that advance is a whole number from 1" {
+  count = each("", "0", "-0", "-1", "1.5", "4.0", "8/2", "four", "1 1/2")
+  expect refusal("advance: {count}") == "1: '{count}' isn't a whole number from 1"
+}
+
+expect refusal("advance top: 4") == "1: expected 'advance: NUMBER'"
+expect refusal("advance: 4\nadvance: 4") == "2: 'advance' is stated twice"
+expect refusal("tie-break: element\ntie-break: component") == "2: 'tie-break' is stated twice"
