@@ -44,7 +44,7 @@ pub fn Trim.apply(self, marks: [Fraction]) -> Panel? {
 
 // A merge sort. std's sort only promises an order if its comparison is proved to return, which one
 // that multiplies big integers isn't.
-fn in_rising_order(take marks: List<Fraction>) -> List<Fraction> {
+pub fn in_rising_order(take marks: List<Fraction>) -> List<Fraction> {
   claim is_permutation(result, old marks) and is_rising(result)
 
   if marks.size < 2 { return marks }
