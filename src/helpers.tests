@@ -1,7 +1,10 @@
 // Helpers that several modules' tests share.
 import big { Integer }
+import ./event { Event }
 import ./fraction { Fraction }
 import ./lines { Mistake }
+import ./marks
+import ./rulebook
 
 pub type Denominator = Int where 1 <= it <= 1000
 
@@ -20,4 +23,18 @@ pub fn mistake_in(read: fn() fails Mistake) -> Text {
   }
 
   "no mistake"
+}
+
+// Each segment is the end of its rulebook, and then its totals, as in "Ada=7 Bo=15/2 Cy=". Cy is in
+// that segment, but has no total.
+pub fn event_of(segments: [(Str, Str)]) -> Event {
+  var built = Event()
+  for (more_rules, totals) in segments {
+    rules =
+      rulebook.parse("drop lowest: 0\ndrop highest: 0\ncomponent All: multiplier 1\n{more_rules}")
+    text = totals.words().map(word => "competitor: {word.replace("=", "\ncomponent All: ")}\n")
+    built.add_segment(marks.parse(text.join(""), rules), rules)
+  }
+
+  built
 }

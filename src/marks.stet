@@ -17,8 +17,8 @@ pub spec fn MarkedItem.is_in_range(self, rules: Rulebook) -> Bool {
 }
 
 // An element may be here any number of times. A component has no marks if the file has no line for
-// it.
-pub data Competitor { name: Text, items: List<MarkedItem> }
+// it. The key is the same for every spelling of the name.
+pub data Competitor { name: Text, key: NameKey, items: List<MarkedItem> }
 
 // Whether each item has the rulebook's own multiplier and base value and only marks that it allows,
 // and each of the rulebook's components is here exactly once.
@@ -61,11 +61,9 @@ pub fn parse(text: Str, rules: Rulebook) -> List<Competitor> {
 
     if entry.keyword == "competitor" {
       name = read_name(entry)
-      if not name_keys.add(NameKey(name).ignoring_case()) {
-        fail entry.mistake("'{name}' is listed twice")
-      }
-
-      competitors.push(Competitor { name, items: [] })
+      key = NameKey(name).ignoring_case()
+      if not name_keys.add(key) { fail entry.mistake("'{name}' is listed twice") }
+      competitors.push(Competitor { name, key, items: [] })
     } else {
       marked = read_marked_item(entry, rules)
       edit competitor = competitors.last()

@@ -11,6 +11,10 @@ pub data Score { total: Fraction, rank: Int }
 // How someone did in one segment.
 pub type Showing = absent | no_total | scored(Score)
 
+pub fn Showing.score(self) -> Score? {
+  if self is :scored(given) { given } else { none }
+}
+
 // What decides a rank. The subtotal is the one that breaks ties, or 0 for everyone if none does.
 type Figures { total: Fraction, subtotal: Fraction }
 

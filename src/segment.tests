@@ -21,9 +21,7 @@ fn showings(more_rules: Str, routines: [(Str, Str)]) -> List<Showing> {
 }
 
 fn ranks(more_rules: Str, routines: [(Str, Str)]) -> List<Int?> {
-  showings(more_rules, routines).map(showing => {
-    if showing is :scored(given) { given.rank } else { none }
-  })
+  showings(more_rules, routines).map(showing => showing.score()?.rank)
 }
 
 test "equal totals share a rank, unless the rulebook breaks the tie" {

@@ -1,0 +1,33 @@
+import ./helpers { event_of, ratio }
+
+fn places(segments: [(Str, Str)]) -> Text {
+  event_of(segments).entrants
+    .map(entrant => "{entrant.name}={entrant.place.map(place => "{place}") else ""}")
+    .join(" ")
+}
+
+test "the higher sum wins, and those who are level share a place" {
+  expect places([("", "A=1 B=5 C=5 D=9"), ("", "D=1 C=2 B=2 A=5")]) == "A=4 B=2 C=2 D=1"
+}
+
+test "equal sums go to the better rank in the last segment, and then in the one before" {
+  expect places([("", "A=3 B=2 C=1"), ("", "A=1 B=2 C=1"), ("", "A=1 B=1 C=3")]) == "A=3 B=2 C=1"
+}
+
+test "each total is rounded by its own rulebook, and the sum never is" {
+  entrants = event_of([("", "A=1/3 B=0.333"), ("round total: floor", "A=1 B=1.009")]).entrants
+  expect entrants.map(entrant => entrant.sum) == [ratio(4, 3), ratio(1333, 1000)]
+  expect entrants.map(entrant => entrant.place) == [1, 2]
+}
+
+test "a missing segment or total costs the place, but no rank" {
+  segments: List<(Str, Str)> = [("", "Gone=9 Short= A=1"), ("", "Late=9 Short=8 A=1")]
+  expect places(segments) == "Gone= Short= A=1 Late="
+  expect event_of(segments).entrants
+      .map(entrant => entrant.showings.map(each => each.score()?.rank))
+    == [[1, none], [none, 2], [2, 3], [none, 1]]
+}
+
+test "names match across segments as they do within one, and keep their first spelling" {
+  expect places([("", "Zoë=1 Bo=2"), ("", "B\u{200b}O=1 ZOE\u{308}=3")]) == "Zoë=1 Bo=2"
+}
