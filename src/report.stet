@@ -115,7 +115,7 @@ fn panel_text(trimmed: Panel) -> Text {
 
 fn mark_text(mark: Fraction) -> Text { numeral.write(mark, 0) }
 fn dropped_text(mark: Fraction) -> Text { "({mark_text(mark)})" }
-fn score_text(score: Fraction) -> Text { numeral.write(score, score_places) }
+pub fn score_text(score: Fraction) -> Text { numeral.write(score, score_places) }
 
 fn figure_text(figure: Figure) -> Text {
   claim shows_figure(result, figure)
