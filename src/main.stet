@@ -1,24 +1,37 @@
-// panelscore RULEBOOK MARKS
+// The command line, the files and the exit codes.
 import cli
 import io
 import system
+import ./event { Event }
 import ./lines { Mistake }
 import ./marks { Competitor }
 import ./report
 import ./rulebook { Rulebook }
 import ./scoring
+import ./standings
 
 const exit_unscored = 1
 const exit_bad_input = 2
 const exit_output_lost = 3
 
-// Prints each competitor's breakdown and total, from the trimmed means of the judges' marks.
-data Options {
-  rulebook_file: cli.File,  // the trimming, multipliers, base values and rounding
-  marks_file: cli.File,     // each competitor's marks
-}
+// std/cli's own help can't show two ways to run a command.
+const help = """
+  usage: panelscore RULEBOOK MARKS
+         panelscore --standings RULEBOOK MARKS [RULEBOOK MARKS]...
+  Prints each competitor's breakdown and total, from the trimmed means of the judges' marks.
+    RULEBOOK     the trimming, multipliers, base values and rounding, and any tie-break or cut
+    MARKS        each competitor's marks
+    --standings  print ranks and places instead, with a pair of files for each segment in order
+    -h, --help
 
-Options is cli.Cli { rulebook_file as "RULEBOOK", marks_file as "MARKS" }
+  """
+
+data Options { standings: Bool, files: List<cli.File> }
+  where standings or files.size >= 2, "too few arguments for RULEBOOK MARKS: expected 2",
+    standings or files.size <= 2, "too many arguments for RULEBOOK MARKS: expected 2",
+    files.size > 0 and files.size % 2 == 0, "--standings needs RULEBOOK MARKS for each segment"
+
+Options is cli.Cli { files as "FILE" }
 
 type BadInput { message: Text }
 
@@ -37,7 +50,7 @@ fn load<T: Owned>(file: cli.File, parse: fn(Str) -> T fails Mistake) -> T {
 }
 
 // Returns how many competitors got no total. Nothing is printed unless both files are valid.
-fn print_scores(options: Options) -> Int {
+fn print_scores(rulebook_file: cli.File, marks_file: cli.File) -> Int {
   // It scores just what was read.
   claim before print_breakdowns(competitors, rules) {
     last rulebook.parse returned stated
@@ -48,8 +61,8 @@ fn print_scores(options: Options) -> Int {
 
   claim if succeeds { print_breakdowns.calls.size == 1 }
 
-  rules = load(options.rulebook_file, text => rulebook.parse(text))
-  competitors = load(options.marks_file, text => marks.parse(text, rules))
+  rules = load(rulebook_file, text => rulebook.parse(text))
+  competitors = load(marks_file, text => marks.parse(text, rules))
   print_breakdowns(competitors, rules)
 }
 
@@ -91,24 +104,53 @@ fn print_breakdowns(competitors: [Competitor], rules: Rulebook) -> Int {
   unscored
 }
 
+// The files are a rulebook and then marks, for each segment in turn.
+fn load_event(files: [cli.File]) -> Event {
+  var contest = Event()
+  for pair in files.chunks(2) {
+    rules = load(pair[0], text => rulebook.parse(text))
+    competitors = load(pair[1], text => marks.parse(text, rules))
+    contest.add_segment(competitors, rules)
+  }
+
+  contest
+}
+
+// Returns how many competitors got no place.
+fn print_standings(contest: Event) -> Int {
+  io.with_stdout(print => print(standings.render(contest)))
+  contest.entrants.count(entrant => entrant.place is none)
+}
+
+// Returns how many competitors got no place, or without `--standings`, no total.
+fn print_results(options: Options) -> Int {
+  if options.standings { return print_standings(load_event(options.files)) }
+  print_scores(options.files[0], options.files[1])
+}
+
 fn complain(exit_code: u8, message: Str) -> u8 {
   io.report(exit_code, "panelscore: {system.unquoted_line(message)}")
 }
 
-fn print_help(help: [LogLine]) {
-  io.with_stdout(print => for line in help { print("{line.unquoted()}\n") })
-}
+fn print_help() { io.with_stdout(print => print(help)) }
 
 fn output_lost(error: io.Error) -> u8 {
   complain(exit_output_lost, "the output is incomplete: {error.unquoted()}")
 }
 
 fn main() -> u8 {
-  // 0 and 1 both mean that all the breakdowns were printed, or else all the help.
-  claim if result <= 1 { print_breakdowns returned _ or print_help returned _ }
+  // 0 and 1 both mean that all the breakdowns were printed, or all the standings or the help.
+  claim if result <= 1 {
+    print_breakdowns returned _ or print_standings returned _ or print_help returned _
+  }
 
   // Once the breakdowns are printed, the exit code says whether anyone has no total.
   claim every print_breakdowns returned count {
+    result == if count == 0 { 0 } else { 1 }
+  }
+
+  // Once the standings are printed, it says whether anyone has no place.
+  claim every print_standings returned count {
     result == if count == 0 { 0 } else { 1 }
   }
 
@@ -119,11 +161,11 @@ fn main() -> u8 {
 
   options = cli.read<Options>("panelscore", prints_help: false) catch e {
     if e.reason != :help { return cli.report(e) }
-    print_help(e.help) catch error { return output_lost(error) }
+    print_help() catch error { return output_lost(error) }
     return 0
   }
 
-  unscored = print_scores(options) catch e {
+  unscored = print_results(options) catch e {
     return match e {
       BadInput(bad) => complain(exit_bad_input, bad.message)
       io.Error(error) => output_lost(error)
@@ -131,5 +173,6 @@ fn main() -> u8 {
   }
 
   if unscored == 0 { return 0 }
-  complain(exit_unscored, "{unscored.with_noun("competitor has", "competitors have")} no total")
+  lacked = if options.standings { "place" } else { "total" }
+  complain(exit_unscored, "{unscored.with_noun("competitor has", "competitors have")} no {lacked}")
 }

@@ -107,9 +107,11 @@ test "help is printed on request" with scenarios {
     expect run_command(each("--help", "-h")) == CommandResult {
       stdout: """
         usage: panelscore RULEBOOK MARKS
+               panelscore --standings RULEBOOK MARKS [RULEBOOK MARKS]...
         Prints each competitor's breakdown and total, from the trimmed means of the judges' marks.
-          RULEBOOK  the trimming, multipliers, base values and rounding
-          MARKS     each competitor's marks
+          RULEBOOK     the trimming, multipliers, base values and rounding, and any tie-break or cut
+          MARKS        each competitor's marks
+          --standings  print ranks and places instead, with a pair of files for each segment in order
           -h, --help
 
         """,
@@ -363,4 +365,110 @@ test "a tie-break and a cut are checked even for breakdowns" with scenarios {
     skater("Bo", "0", "7"),
     refusal("rules:5: '0' isn't a whole number from 1"),
   )
+}
+
+// Each segment is the text of a rulebook and of its marks, in files named rules1, marks1 and so on.
+fn expect_standings(segments: [(Text, Text)], expected: CommandResult) {
+  scenarios.run(main, autostart: false, () => {
+    var command = "--standings"
+    for at, (rulebook_text, marks_text) in segments {
+      scenarios.write_file("rules{at + 1}", rulebook_text)
+      scenarios.write_file("marks{at + 1}", marks_text)
+      command.add(" rules{at + 1} marks{at + 1}")
+    }
+
+    expect run_command(command) == expected
+  })
+}
+
+test "a segment's tie-break decides ranks and places, and those still level share one"
+    with scenarios {
+  short = skater("Ada", "1", "8")
+    + "competitor: Eve\ncomponent Skills: 10\n"
+    + skater("Di", "2", "7")
+    + skater("Bo", "2", "7")
+    + skater("Cy", "3", "7")
+    + skater("Flo", "0", "6")
+  expect_standings([("{short_rules}tie-break: element\n", short)], CommandResult {
+    stdout: """
+      Place  Competitor  Score 1  Rank 1  Total  Note
+      1      Cy            13.00       1  13.00
+      2      Di            12.00       2  12.00  tie-break
+      2      Bo            12.00       2  12.00  tie-break
+      4      Ada           12.00       4  12.00  tie-break
+      5      Eve           10.00       5  10.00
+      6      Flo            9.00       6   9.00
+
+      """,
+  })
+}
+
+test "each total is taken after its own rounding, and the sum is exact" with scenarios {
+  short = skater("Ada", "0", "7 7 8") + skater("Bo", "0", "7.33") + skater("Cy", "0", "7.334")
+  free = skater("Ada", "0", "7.996") + skater("Bo", "0", "8.004") + skater("Cy", "0", "8")
+  rounding_rules = "{short_rules}round total: half-away-from-zero\n"
+  expect_standings([(short_rules, short), (rounding_rules, free)], CommandResult {
+    stdout: """
+      Place  Competitor  Score 1  Rank 1  Score 2  Rank 2   Total  Note
+      1      Cy           10.334       1    11.00       1  21.334
+      2      Ada            31/3       2    11.00       1    64/3
+      3      Bo            10.33       3    11.00       1   21.33
+
+      """,
+  })
+}
+
+test "equal sums go to the last segment in which the ranks differ" with scenarios {
+  first = skater("Ada", "0", "8")
+    + skater("Bo", "0", "7")
+    + skater("Cy", "0", "5")
+    + skater("Di", "0", "4")
+  second = skater("Ada", "0", "7")
+    + skater("Bo", "0", "8")
+    + skater("Cy", "0", "5")
+    + skater("Di", "0", "6")
+  third = skater("Ada", "0", "8")
+    + skater("Bo", "0", "8")
+    + skater("Cy", "0", "7")
+    + skater("Di", "1", "6")
+  last_rules = "{short_rules}tie-break: component\n"
+  expect_standings(
+    [(short_rules, first), (short_rules, second), (last_rules, third)],
+    CommandResult {
+      stdout: """
+        Place  Competitor  Score 1  Rank 1  Score 2  Rank 2  Score 3  Rank 3  Total  Note
+        1      Bo            10.00       2    11.00       1    11.00       1  32.00  tie-break
+        2      Ada           11.00       1    10.00       2    11.00       1  32.00  tie-break
+        3      Cy             8.00       3     8.00       4    10.00       3  26.00  tie-break
+        4      Di             7.00       4     9.00       3    10.00       4  26.00  tie-break
+
+        """,
+    },
+  )
+}
+
+test "a mistake in any segment's files gives no standings" with scenarios {
+  good: (Text, Text) = (short_rules, skater("Ada", "0", "8"))
+  expect_standings(
+    [good, ("advance: all", "")],
+    refusal("rules2:1: 'all' isn't a whole number from 1"),
+  )
+  expect_standings(
+    [good, (short_rules, "competitor:")],
+    refusal("marks2:1: expected 'competitor: NAME'"),
+  )
+}
+
+test "breakdowns take one pair of files, and standings one pair or more" with scenarios {
+  (command, message) = each(
+    ("", "too few arguments for RULEBOOK MARKS: expected 2"),
+    ("rules", "too few arguments for RULEBOOK MARKS: expected 2"),
+    ("rules marks rules marks", "too many arguments for RULEBOOK MARKS: expected 2"),
+    ("--standings", "--standings needs RULEBOOK MARKS for each segment"),
+    ("--standings rules", "--standings needs RULEBOOK MARKS for each segment"),
+    ("--standings rules marks rules", "--standings needs RULEBOOK MARKS for each segment"),
+  )
+  scenarios.run(main, autostart: false, () => {
+    expect run_command(command) == refusal("{message} (see --help)")
+  })
 }
