@@ -1,19 +1,21 @@
 // Adds up an event's segments, and decides the places.
+import big { Integer }
 import ./fraction { Fraction }
 import ./marks { Competitor }
 import ./names { NameKey }
 import ./ranking { Merit }
-import ./rulebook { Rulebook }
+import ./rulebook { Cutoff, Rulebook }
 import ./segment { Showing }
 
 // Someone who is in at least one segment. They have a sum and a place only if they have a total in
 // each of their showings.
 pub data Entrant {
   key: NameKey,
-  name: Text,  // as it was first spelled
-  showings: List<Showing>,
+  name: Text,               // as it was first spelled
+  showings: List<Showing>,  // one for each segment, up to their cut
   sum: Fraction?,
   place: Int? = none,
+  is_cut: Bool = false,
 }
 
 // The entrants are in order of first appearance.
@@ -26,10 +28,33 @@ pub fn Event.add_segment(edit self, competitors: [Competitor], rules: Rulebook) 
 
   showings = by_key(competitors, segment.score(competitors, rules))
   @entrants.append(newcomers(competitors, @entrants, @segment_count))
-  for edit entrant in @entrants { entrant.record(showings.get(entrant.key) else :absent) }
+  for edit entrant in @entrants {
+    if not entrant.is_cut { entrant.record(showings.get(entrant.key) else :absent) }
+  }
+
   places = ranking.positions(@entrants.map(entrant => entrant.merit()))
-  for at, edit entrant in @entrants { entrant.place = places[at] }
+  for at, edit entrant in @entrants {
+    if not entrant.is_cut {
+      entrant.place = places[at]
+      entrant.is_cut = misses_cut(entrant.place, rules.advance)
+    }
+  }
+
   @segment_count += 1
+}
+
+// Returns the number of the segment after which each was cut.
+pub fn Event.cuts(self) -> Map<NameKey, Int> {
+  var found = Map<NameKey, Int>()
+  for entrant in @entrants {
+    if entrant.is_cut { found[entrant.key] = entrant.showings.size }
+  }
+
+  found
+}
+
+fn misses_cut(place: Int?, advance: Cutoff?) -> Bool {
+  place is some(number) and advance is some(last) and Integer.from_int(number).compare(last) > 0
 }
 
 fn by_key(competitors: [Competitor], showings: [Showing]) -> Map<NameKey, Showing> {
@@ -54,6 +79,7 @@ fn Entrant.record(edit self, showing: Showing) {
 }
 
 fn Entrant.merit(self) -> Merit? {
+  if @is_cut { return none }
   points = try @sum
   Merit { points, tie_breaks: @showings.filter_map(showing => showing.score()?.rank).reversed() }
 }

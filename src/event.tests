@@ -31,3 +31,28 @@ test "a missing segment or total costs the place, but no rank" {
 test "names match across segments as they do within one, and keep their first spelling" {
   expect places([("", "Zoë=1 Bo=2"), ("", "B\u{200b}O=1 ZOE\u{308}=3")]) == "Zoë=1 Bo=2"
 }
+
+fn cut_after(segments: [(Str, Str)]) -> Text {
+  event_of(segments).cuts().map((key, number) => "{key.text}={number}").join(" ")
+}
+
+test "those who are level at the line all go on, and nobody without a place is cut" {
+  expect cut_after([("advance: 2", "a=9 b=5 c=5 d=4 e=")]) == "d=1"
+  expect cut_after([("advance: {each("4", "99999999999999999999")}", "a=9 b=5 c=5 d=4")]) == ""
+}
+
+test "a cut goes by the places so far, and not by the segment's ranks" {
+  expect cut_after([("", "a=9 b=1"), ("advance: 1", "late=9 b=2 a=1")]) == "b=2"
+}
+
+test "a cut is for good, whatever the others go on to do" {
+  segments: List<(Str, Str)> = [
+    ("advance: 3", "a=9 b=8 c=7 d=6"),
+    ("advance: 1", "b=-20 c=-10"),
+    ("advance: 9", "c=-1"),
+  ]
+  expect places(segments) == "a= b=2 c=1 d=4"
+  expect cut_after(segments) == "b=2 d=1"
+  expect event_of(segments).entrants.map(entrant => entrant.sum)
+    == [none, ratio(-12, 1), ratio(-4, 1), ratio(6, 1)]
+}

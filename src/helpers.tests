@@ -33,7 +33,7 @@ pub fn event_of(segments: [(Str, Str)]) -> Event {
     rules =
       rulebook.parse("drop lowest: 0\ndrop highest: 0\ncomponent All: multiplier 1\n{more_rules}")
     text = totals.words().map(word => "competitor: {word.replace("=", "\ncomponent All: ")}\n")
-    built.add_segment(marks.parse(text.join(""), rules), rules)
+    built.add_segment(marks.parse(text.join(""), rules, built.cuts()), rules)
   }
 
   built

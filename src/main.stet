@@ -109,7 +109,7 @@ fn load_event(files: [cli.File]) -> Event {
   var contest = Event()
   for pair in files.chunks(2) {
     rules = load(pair[0], text => rulebook.parse(text))
-    competitors = load(pair[1], text => marks.parse(text, rules))
+    competitors = load(pair[1], text => marks.parse(text, rules, contest.cuts()))
     contest.add_segment(competitors, rules)
   }
 

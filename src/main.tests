@@ -472,3 +472,93 @@ test "breakdowns take one pair of files, and standings one pair or more" with sc
     expect run_command(command) == refusal("{message} (see --help)")
   })
 }
+
+const four_advance = "{short_rules}tie-break: element\nadvance: 4\n"
+
+fn free_rules() -> Text {
+  short_rules.replace("Skills: multiplier 1", "Skills: multiplier 2")
+}
+
+fn five_skaters() -> Text {
+  skater("Ada", "2", "8")
+    + skater("Bo", "1", "8")
+    + skater("Cy", "0", "6")
+    + skater("Di", "1", "7")
+    + skater("Eve", "0", "7")
+}
+
+test "someone who is cut keeps their place when someone ahead withdraws" with scenarios {
+  free = skater("Di", "1", "7") + skater("BO", "2", "8") + skater("Ada", "1", "8")
+  segments: List<(Text, Text)> = [
+    (four_advance, five_skaters()),
+    ("{free_rules()}tie-break: component\n", free),
+  ]
+  expect_standings(segments, CommandResult {
+    exit_code: 1,
+    stdout: """
+      Place  Competitor  Score 1  Rank 1  Score 2  Rank 2     Total  Note
+      1      Bo            12.00       2    21.00       1     33.00  tie-break
+      2      Ada           13.00       1    20.00       2     33.00  tie-break
+      3      Di            11.00       3    18.00       3     29.00
+      5      Cy             9.00       5        -       -      9.00  cut after segment 1
+      -      Eve           10.00       4        -       -  no score  not in segment 2
+
+      """,
+    stderr: "panelscore: 1 competitor has no place\n",
+  })
+}
+
+test "the last segment can have a cut, which those level at the line survive" with scenarios {
+  short = skater("Ada", "0", "6")
+    + skater("Bo", "1", "7")
+    + skater("Cy", "0", "8")
+    + skater("Di", "2", "8")
+    + skater("Eve", "0", "7")
+  expect_standings([("{short_rules}advance: 2\n", short)], CommandResult {
+    stdout: """
+      Place  Competitor  Score 1  Rank 1  Total  Note
+      1      Di            13.00       1  13.00
+      2      Bo            11.00       2  11.00
+      2      Cy            11.00       2  11.00
+      4      Eve           10.00       4  10.00  cut after segment 1
+      5      Ada            9.00       5   9.00  cut after segment 1
+
+      """,
+  })
+}
+
+test "someone with no place isn't cut, and is ranked in later segments" with scenarios {
+  trimming_rules = "{short_rules.replace(": 0", ": 1")}advance: 1\n"
+  short = skater("Ada Berg", "1 1 1", "8 8 8") + skater("Bo", "2 2", "9 9 9")
+  free = skater("Cy", "0", "7") + skater("Bo", "1", "9") + skater("ada  berg", "0", "8")
+  expect_standings([(trimming_rules, short), (free_rules(), free)], CommandResult {
+    exit_code: 1,
+    stdout: """
+      Place  Competitor   Score 1  Rank 1  Score 2  Rank 2     Total  Note
+      1      Ada Berg       12.00       1    19.00       2     31.00
+      -      Bo          no score       -    22.00       1  no score  no total in segment 1
+      -      Cy                 -       -    17.00       3  no score  not in segment 1
+
+      """,
+    stderr: "panelscore: 2 competitors have no place\n",
+  })
+}
+
+test "someone who was cut is refused at their line, ahead of any later mistake" with scenarios {
+  free = skater("Ada", "1", "8") + skater("cy", each("1", "x"), "8")
+  expect_standings(
+    [(four_advance, five_skaters()), (free_rules(), free)],
+    refusal("marks2:4: 'cy' was cut after segment 1"),
+  )
+}
+
+test "a cut bars someone from every later segment" with scenarios {
+  expect_standings(
+    [
+      (four_advance, five_skaters()),
+      (short_rules, skater("Ada", "1", "8")),
+      (short_rules, skater("Cy", "1", "8")),
+    ],
+    refusal("marks3:1: 'Cy' was cut after segment 1"),
+  )
+}

@@ -49,7 +49,8 @@ spec fn Competitor.follows_so_far(self, rules: Rulebook) -> Bool {
   }
 }
 
-pub fn parse(text: Str, rules: Rulebook) -> List<Competitor> {
+// `cuts` has those who may not be listed, each with the number of the segment that was their last.
+pub fn parse(text: Str, rules: Rulebook, cuts: Map<NameKey, Int> = Map()) -> List<Competitor> {
   claim if succeeds { result.size > 0 }
   claim if succeeds {
     every competitor in result { competitor.follows(rules) }
@@ -63,6 +64,10 @@ pub fn parse(text: Str, rules: Rulebook) -> List<Competitor> {
       name = read_name(entry)
       key = NameKey(name).ignoring_case()
       if not name_keys.add(key) { fail entry.mistake("'{name}' is listed twice") }
+      if cuts.get(key) is some(number) {
+        fail entry.mistake("'{name}' was cut after segment {number}")
+      }
+
       competitors.push(Competitor { name, key, items: [] })
     } else {
       marked = read_marked_item(entry, rules)

@@ -14,7 +14,8 @@ pub fn render(contest: Event) -> Text {
 fn cells(contest: Event) -> List<List<Text>> {
   places = places_by_sum(contest.entrants)
   var grid = [headings(contest.segment_count)]
-  grid + in_order(contest.entrants).map(entrant => row_cells(entrant, note(entrant, places)))
+  grid + in_order(contest.entrants)
+    .map(entrant => row_cells(entrant, contest.segment_count, note(entrant, places)))
 }
 
 fn headings(segment_count: Size) -> List<Text> {
@@ -29,9 +30,12 @@ fn in_order(entrants: [Entrant]) -> List<Entrant> {
   entrants.sorted_by(entrant => (entrant.place is none, entrant.place else 0))
 }
 
-fn row_cells(entrant: Entrant, remark: Str) -> List<Text> {
+fn row_cells(entrant: Entrant, segment_count: Size, remark: Str) -> List<Text> {
   var row: List<Text> = [entrant.place.map(place => "{place}") else "-", entrant.name]
-  for showing in entrant.showings { row.extend(showing_cells(showing)) }
+  for at in 0..segment_count {
+    row.extend(showing_cells(entrant.showings.get(at) else :absent))
+  }
+
   row.extend([entrant.sum.map(score_text) else "no score", remark])
   row
 }
@@ -44,10 +48,11 @@ fn showing_cells(showing: Showing) -> List<Text> {
   }
 }
 
+// Leaves out those who were cut.
 fn places_by_sum(entrants: [Entrant]) -> Map<Fraction, Set<Int>> {
   var places = Map<Fraction, Set<Int>>()
   for entrant in entrants {
-    if entrant.sum is some(sum) and entrant.place is some(place) {
+    if not entrant.is_cut and entrant.sum is some(sum) and entrant.place is some(place) {
       _ = places.get_or_insert(sum, Set()).add(place)
     }
   }
@@ -56,6 +61,7 @@ fn places_by_sum(entrants: [Entrant]) -> Map<Fraction, Set<Int>> {
 }
 
 fn note(entrant: Entrant, places: Map<Fraction, Set<Int>>) -> Text {
+  if entrant.is_cut { return "cut after segment {entrant.showings.size}" }
   for at, showing in entrant.showings {
     match showing {
       :absent => return "not in segment {at + 1}"

@@ -27,3 +27,9 @@ test "an equal sum with a different place is noted, even for those who share a p
   contest = event_of([("", "A=2 B=1 C=1 D=0"), ("", "A=1 B=2 C=2 D=0")])
   expect cells(contest).map(row => row[7]) == ["Note", "tie-break", "tie-break", "tie-break", ""]
 }
+
+test "an equal sum of someone who was cut is no tie-break" {
+  contest = event_of([("advance: 2", "A=4 B=5 C=3"), ("advance: 1", "A=-1 B=-2")])
+  expect cells(contest).map(row => row[6..].join(" "))
+    == ["Total Note", "3.00 ", "3.00 cut after segment 2", "3.00 cut after segment 1"]
+}
