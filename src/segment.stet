@@ -1,10 +1,10 @@
 // Scores and ranks one segment of an event.
 import ./fraction { Fraction }
 import ./marks { Competitor }
-import ./panel { in_rising_order }
+import ./panel { in_rising_order, is_rising }
 import ./ranking { Merit }
 import ./rulebook { Rulebook }
-import ./scoring
+import ./scoring { Scorecard }
 
 pub data Score { total: Fraction, rank: Int }
 
@@ -18,15 +18,56 @@ pub fn Showing.score(self) -> Score? {
 // What decides a rank. The subtotal is the one that breaks ties, or 0 for everyone if none does.
 type Figures { total: Fraction, subtotal: Fraction }
 
+spec fn Figures.beats(self, other: Figures) -> Bool {
+  other.total.value().is_below(@total.value())
+    or (other.total.value().equals(@total.value())
+      and other.subtotal.value().is_below(@subtotal.value()))
+}
+
+// Whether each showing has its competitor's total, and a rank that counts those who did better.
+spec fn are_ranked(showings: [Showing], field: [Figures?]) -> Bool {
+  showings.size == field.size and every at, figures in field {
+    match figures {
+      some(own) => showings[at] is :scored(given)
+        and given.total == own.total
+        and given.rank == 1 + field.count(other => other is some(rival) and rival.beats(own))
+      none => showings[at] is :no_total
+    }
+  }
+}
+
+// Whether the showing has this breakdown's total, or says that there's none.
+pub spec fn Showing.agrees_with(self, card: Scorecard) -> Bool {
+  match card.total {
+    some(total) => self is :scored(given) and given.total == total.value
+    none => self is :no_total
+  }
+}
+
 // Returns each competitor's showing, in the same order.
 pub fn score(competitors: [Competitor], rules: Rulebook) -> List<Showing> {
   proved require every competitor in competitors { competitor.follows(rules) }
+  claim result.size == competitors.size
+  claim every at, competitor in competitors {
+    result[at].agrees_with(scoring.score_competitor(competitor, rules))
+  }
+
+  claim are_ranked(result, competitors.map(competitor => figures_for(competitor, rules)))
 
   rank(competitors.map(competitor => figures_for(competitor, rules)))
 }
 
 fn figures_for(competitor: Competitor, rules: Rulebook) -> Figures? {
   proved require competitor.follows(rules)
+  spec breakdown = scoring.score_competitor(competitor, rules)
+  claim result?.total == breakdown.total?.value
+  claim if result is some(figures) {
+    match rules.tie_break {
+      some(:element) => breakdown.elements.subtotal?.value == figures.subtotal
+      some(:component) => breakdown.components.subtotal?.value == figures.subtotal
+      none => figures.subtotal.value().top == 0
+    }
+  }
 
   card = scoring.score_competitor(competitor, rules)
   total = try card.total
@@ -40,19 +81,66 @@ fn figures_for(competitor: Competitor, rules: Rulebook) -> Figures? {
 }
 
 fn rank(field: [Figures?]) -> List<Showing> {
+  claim are_ranked(result, field)
+
   subtotals = in_rising_order(field.filter_map(figures => figures?.subtotal))
-  merits = field.map(figures => figures.map(given => given.merit(subtotals)))
-  var showings = List<Showing>()
-  for at, position in ranking.positions(merits) {
-    showings.push(match (field[at], position) {
-      (some(figures), some(number)) => :scored(Score { total: figures.total, rank: number })
-      else => :no_total
-    })
+  merits = field.map(figures => merit_for(figures, subtotals))
+  prove every figures in field {
+    if figures is some(own) { subtotals.has(own.subtotal) }
   }
 
-  showings
+  prove every at, figures in field { is_merit_of(merits[at], figures, subtotals) }
+  prove every at, figures in field {
+    if figures is some(own) and merits[at] is some(merit) {
+      merit.position_among(merits)
+        == 1 + field.count(other => other is some(rival) and rival.beats(own))
+    }
+  } by {
+    if figures is some(own) and merits[at] is some(merit) {
+      merits_count_alike(merit, own, merits, field, subtotals)
+    }
+  }
+
+  ranks = ranking.positions(merits)
+  List.filled_by(field.size, at => match (field[at], ranks[at]) {
+    (some(figures), some(number)) => Showing.scored(Score { total: figures.total, rank: number })
+    else => Showing.no_total
+  })
 }
 
-fn Figures.merit(self, subtotals: [Fraction]) -> Merit {
-  Merit { points: @total, tie_breaks: [ranking.count_above(@subtotal, subtotals)] }
+spec fn is_merit_of(merit: Merit?, figures: Figures?, subtotals: [Fraction]) -> Bool {
+  own = figures else return merit is none
+  subtotals.has(own.subtotal)
+    and merit is some(given)
+    and given.points == own.total
+    and given.tie_breaks.size == 1
+    and given.tie_breaks[0] == ranking.number_above(own.subtotal, subtotals)
+}
+
+fn merit_for(figures: Figures?, subtotals: [Fraction]) -> Merit? {
+  proved require is_rising(subtotals)
+
+  own = try figures
+  Merit { points: own.total, tie_breaks: [ranking.count_above(own.subtotal, subtotals)] }
+}
+
+proof fn merits_count_alike(
+  merit: Merit,
+  own: Figures,
+  merits: [Merit?],
+  field: [Figures?],
+  subtotals: [Fraction],
+) {
+  require is_merit_of(merit, own, subtotals), merits.size == field.size
+  require every at, figures in field { is_merit_of(merits[at], figures, subtotals) }
+  claim merit.position_among(merits)
+    == 1 + field.count(other => other is some(rival) and rival.beats(own))
+
+  if field.size > 0 {
+    last = field.size - 1
+    merits_count_alike(merit, own, merits[..last], field[..last], subtotals)
+    if field[last] is some(rival) {
+      ranking.counts_keep_order(rival.subtotal, own.subtotal, subtotals)
+    }
+  }
 }
