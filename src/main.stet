@@ -106,6 +106,14 @@ fn print_breakdowns(competitors: [Competitor], rules: Rulebook) -> Int {
 
 // The files are a rulebook and then marks, for each segment in turn.
 fn load_event(files: [cli.File]) -> Event {
+  // Each segment's marks are scored under the rulebook that was read just before them.
+  claim before Event.add_segment(_, competitors, rules) {
+    last rulebook.parse returned stated
+      and identical(rules, stated)
+      and last marks.parse returned marked
+      and competitors == marked
+  }
+
   var contest = Event()
   for pair in files.chunks(2) {
     rules = load(pair[0], text => rulebook.parse(text))
@@ -118,6 +126,11 @@ fn load_event(files: [cli.File]) -> Event {
 
 // Returns how many competitors got no place.
 fn print_standings(contest: Event) -> Int {
+  claim if succeeds { io.printed() == standings.render(contest).bytes }
+  claim if succeeds {
+    result == contest.entrants.count(entrant => entrant.place is none)
+  }
+
   io.with_stdout(print => print(standings.render(contest)))
   contest.entrants.count(entrant => entrant.place is none)
 }

@@ -56,9 +56,19 @@ pub fn parse(text: Str, rules: Rulebook, cuts: Map<NameKey, Int> = Map()) -> Lis
     every competitor in result { competitor.follows(rules) }
   }
 
+  // Nobody is listed twice, or after they were cut.
+  claim if succeeds { result.all_distinct(competitor => competitor.key) }
+  claim if succeeds {
+    every competitor in result { not cuts.has(competitor.key) }
+  }
+
   var competitors = List<Competitor>(), name_keys = Set<NameKey>()
   lines.each_entry(text, entry => {
     invariant every competitor in competitors { competitor.follows_so_far(rules) }
+    invariant competitors.all_distinct(competitor => competitor.key)
+    invariant every competitor in competitors {
+      name_keys.has(competitor.key) and not cuts.has(competitor.key)
+    }
 
     if entry.keyword == "competitor" {
       name = read_name(entry)
@@ -85,8 +95,11 @@ pub fn parse(text: Str, rules: Rulebook, cuts: Map<NameKey, Int> = Map()) -> Lis
     fail Mistake { message: "there's no line such as 'competitor: NAME'" }
   }
 
+  spec listed = competitors
   for at, edit competitor in competitors {
     invariant every done in competitors[..at] { done.follows(rules) }
+    invariant competitors.size == listed.size
+    invariant every index, other in competitors { other.key == listed[index].key }
 
     competitor.add_missing_components(rules)
   }
@@ -201,7 +214,7 @@ fn Competitor.add_missing_components(edit self, rules: Rulebook) {
   claim @follows(rules)
 
   // Nothing that was read is changed, and no marks are made up.
-  claim @name == old @name and (old @items).is_prefix_of(@items)
+  claim @name == old @name and @key == old @key and (old @items).is_prefix_of(@items)
   claim every added in @items[(old @items).size..] {
     added.item.kind == :component and added.marks.is_empty()
   }

@@ -23,8 +23,13 @@ pub fn read(text: Str) -> Fraction? {
 
 // Reads a number that's only digits, after any sign.
 pub fn read_whole(text: Str) -> Integer? {
-  if text.has('/') or text.has('.') { return none }
-  read(text)?.numerator
+  claim if result is some(number) {
+    meaning(text) is some(meant) and meant.equals(Ratio { top: number.value(), bottom: 1 })
+  }
+
+  is_negative = text.starts_with("-")
+  digits = if is_negative { text.trim_prefix("-") } else { text.trim_prefix("+") }
+  Integer.from_sign_and_magnitude(is_negative, try read_digits(digits))
 }
 
 // If two words in a row could be taken for one number, as 7 1/2 could, returns that number.

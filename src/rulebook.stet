@@ -4,7 +4,7 @@ import unicode
 import ./fraction { Fraction, Ratio }
 import ./lines { Entry, Mistake }
 import ./names { NameKey }
-import ./notation { spells }
+import ./notation { meaning, spells }
 import ./numeral
 import ./panel { Trim }
 import ./range { Increment, Range }
@@ -137,6 +137,10 @@ fn read_tie_break(entry: Entry) -> Kind {
 }
 
 fn read_advance(entry: Entry) -> Cutoff {
+  claim if succeeds {
+    meaning(entry.value) is some(meant) and meant.equals(Ratio { top: result.value(), bottom: 1 })
+  }
+
   if not entry.name.is_empty() { fail entry.mistake("expected 'advance: NUMBER'") }
   if numeral.read_whole(entry.value) is some(number) and Cutoff.of(number) is some(cutoff) {
     return cutoff
