@@ -2,7 +2,8 @@
 
 Turns judges' marks into competition scores. For each element and component it drops the highest
 and lowest marks, averages the rest, applies the rulebook's multiplier and adds any base value. It
-works in exact fractions, and rounds to hundredths only where the rulebook says to.
+works in exact fractions, and rounds to hundredths only where the rulebook says to. It can also add
+up an event's segments and say who won: see [Standings](#standings).
 
 Build it with `stet release -o out/panelscore`, and give it a rulebook and a file of marks:
 
@@ -121,6 +122,54 @@ different elements and may repeat one. A file needn't end with a line break, so 
 cut short is noticed only if it breaks one of the rules above: `8.2` for `8.25` is off the step, but
 `1` for `10` is scored.
 
+## Standings
+
+`panelscore --standings RULEBOOK MARKS [RULEBOOK MARKS]...` prints standings instead of breakdowns.
+Each pair of files is a segment, numbered from 1 and scored under its own rulebook. Names match
+across files whatever their case or spacing, and are printed as first spelled. In examples/event:
+
+```
+$ ../../out/panelscore --standings short-rules.txt short-marks.txt free-rules.txt free-marks.txt
+Place  Competitor  Score 1  Rank 1  Score 2  Rank 2     Total  Note
+1      Bo            12.00       2    21.00       1     33.00  tie-break
+2      Ada           13.00       1    20.00       2     33.00  tie-break
+3      Di            11.00       3    18.00       3     29.00
+5      Cy             9.00       5        -       -      9.00  cut after segment 1
+-      Eve           10.00       4        -       -  no score  not in segment 2
+panelscore: 1 competitor has no place
+```
+
+The short program's rulebook ends with these lines. Each is optional, and may be there once at most.
+Without `--standings` they're checked, and change nothing.
+
+```
+tie-break: element
+advance: 4
+```
+
+- A **rank** is within one segment, among everyone who has a total there. The higher total wins. With
+  `tie-break: element` or `tie-break: component`, equal totals go to the higher subtotal of that
+  kind, after any rounding. With no items of that kind, it's 0.
+- A **place** is for the event. The higher sum of segment totals wins. Each total is taken after its
+  own rounding, and the sum is never rounded. Equal sums go to the better rank in the last segment,
+  then in the one before, and so on.
+- Those still level share a rank or a place, and the next are skipped: 1, 2, 2, 4.
+- Anyone who's missing from a segment, or has no total in it, gets no place unless they were cut
+  earlier. They keep their ranks in other segments.
+- `advance: N`, with a whole number from 1, **cuts** everyone whose place after that segment is past
+  N, even if it's the last. Those level at the line all go on, and someone with no place isn't cut.
+  Whoever is cut keeps that place and sum for good, as Cy does though Eve withdrew, and is refused in
+  any later marks file. Later places are decided among the others alone.
+
+Rows go by place, with the unplaced last, and otherwise by first appearance. The note is the first of
+these that applies:
+1. `cut after segment N`.
+2. `not in segment N` or `no total in segment N`, for the earliest such segment.
+3. `tie-break`, if someone else who wasn't cut has the same sum and a different place.
+
+It exits with 0 if everyone has a place, and 1 if someone has none. The other exit codes are as for
+breakdowns.
+
 ## What's proved, and what isn't
 
 These are proved for numbers, panels and competitions of any size.
@@ -135,7 +184,8 @@ These are proved for numbers, panels and competitions of any size.
   value is the number that follows its name.
 - A `drop` line gives the end and the count that are written on it, and a `round` line gives the
   step and the mode that are written on it. A `judges` line gives its count, and a `range` line its
-  kind, ends and step. A range is accepted only if it allows its own lower end.
+  kind, ends and step. A range is accepted only if it allows its own lower end. A `tie-break` line
+  gives its kind, and an `advance` line its number.
 - Every competitor gets each of the rulebook's components exactly once, and every item gets the
   rulebook's own multiplier and base value. No mark that's out of range or off its step is scored.
 
@@ -151,6 +201,19 @@ These are proved for numbers, panels and competitions of any size.
   exactly when they have at least one item, and every item has a score. So no total leaves out one
   of the rulebook's components.
 
+**Standings,** for the rules and marks that were read
+- A segment's score is the total that's worked out for that competitor's breakdown. A rank is one
+  more than the number who have a higher total there, or an equal one and a higher tie-break
+  subtotal.
+- Everyone in a segment is in the event, nobody is in it twice, and nobody else is.
+- A sum is exactly that of the competitor's totals. They have a sum and a place exactly when they
+  have a total in every segment, up to any cut.
+- After each segment, a place is one more than the number still in the event who have a higher sum,
+  or an equal one and a better rank in the last segment where their ranks differ. Among the placed
+  who skated the same segments, a higher sum always has a better place.
+- Just those whose places are past a segment's `advance` are cut. Nothing about them changes after
+  that, and no later marks file that lists them is scored.
+
 **Printing**
 - A number is written with exactly its value, and reads back the same. The preview after a total
   such as `7/3 (2.3333...)` is its first four places.
@@ -160,8 +223,11 @@ These are proved for numbers, panels and competitions of any size.
   no score, and then with the total.
 - Unless output is lost, each competitor's breakdown is printed once, in order. The exit code is
   then 0 if everyone has a total, and 1 if not.
-- If writing the scores or the help fails, the exit code is 3, unless a closed pipe has already
-  ended the program.
+- The standings' table has one row for each competitor, by place, with the unplaced last. Its cells
+  hold that competitor's place, name, score and rank in each segment, and sum. Once it's printed,
+  the exit code is 0 if everyone has a place, and 1 if not.
+- If writing the scores, the standings or the help fails, the exit code is 3, unless a closed pipe
+  has already ended the program.
 
 The proofs take the claims of Stet's standard and big-number libraries as given. They don't rule out
 a crash, such as running out of memory. That no divisor is zero, and that indexes and machine
@@ -174,8 +240,12 @@ These are only tested:
 - Gathering the rulebook's lines into one set of rules, accepting every valid file, and reporting a
   mistake with its file and line. What a refusal says is only tested too.
 - Telling whether two names are the same.
-- That the table's cells are printed and lined up, and what an explanation says, including its
+- That a table's cells are printed and lined up, and what an explanation says, including its
   numbers.
+- That each pair of files becomes one segment, in order.
+- The standings' headings and notes, and the order of rows that are level or unplaced.
+- That reordering the competitors in the files changes no place, and that nobody who went on is
+  placed behind someone who was cut.
 - Which way a number is written: as a decimal if it ends, and with at least two places for a score.
 - The other exit codes.
 
@@ -183,3 +253,7 @@ test/model.py compares every word of each breakdown's rows and total with a sepa
 random competitions and very large ones. Its numbers include long decimals, ones that are a hair
 from a tie or an exact half, and ones with thousands of digits. It also makes slips in the marks,
 and checks which of them are refused, and at which line.
+
+test/standings.py does the same for the standings, on random events that are full of ties, cuts and
+withdrawals. It takes its totals from the breakdowns, and runs each event again with the competitors
+shuffled. It also runs events with 20,000 competitors and with 500 segments.
