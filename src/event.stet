@@ -149,7 +149,6 @@ pub fn Event.add_segment(edit self, competitors: [Competitor], rules: Rulebook) 
     @entrants[at].continues(before, showings.get(before.key) else :absent)
   }
 
-  prove every entrant in @entrants { entrant.is_up_to_date(@segment_count) }
   prove every entrant in @entrants {
     if entrant.showings.size < @segment_count { (old @entrants).has(entrant) }
   }
@@ -245,16 +244,10 @@ fn admit(edit entrants: List<Entrant>, competitors: [Competitor], missed: Size) 
   }
 
   var known = Set.of(entrants.map(entrant => entrant.key))
-  for index, competitor in competitors {
-    invariant entrants.all_distinct(entrant => entrant.key), (old entrants).is_prefix_of(entrants)
+  for competitor in competitors {
     invariant every entrant in entrants { known.has(entrant.key) }
     invariant every key in known {
       any entrant in entrants { entrant.key == key }
-    }
-
-    invariant every done in competitors[..index] { known.has(done.key) }
-    invariant every at in (old entrants).size..entrants.size {
-      any listed in competitors { entrants[at].is_newcomer(listed, missed) }
     }
 
     if known.add(competitor.key) { entrants.push(newcomer(competitor, missed)) }
@@ -312,7 +305,6 @@ proof fn one_more_total(showings: [Showing], score: Score, sum: Fraction, more: 
     more.value().equals(sum.value().plus(score.total.value()))
   claim more.value().equals(exact_sum(totals(showings + [Showing.scored(score)])))
 
-  prove totals(showings + [Showing.scored(score)]) == totals(showings) + [score.total]
   prove exact_sum(totals(showings) + [score.total])
     == exact_sum(totals(showings)).plus(score.total.value())
   prove more.value().equals(exact_sum(totals(showings)).plus(score.total.value()))

@@ -65,7 +65,6 @@ pub fn parse(text: Str, rules: Rulebook, cuts: Map<NameKey, Int> = Map()) -> Lis
   var competitors = List<Competitor>(), name_keys = Set<NameKey>()
   lines.each_entry(text, entry => {
     invariant every competitor in competitors { competitor.follows_so_far(rules) }
-    invariant competitors.all_distinct(competitor => competitor.key)
     invariant every competitor in competitors {
       name_keys.has(competitor.key) and not cuts.has(competitor.key)
     }
@@ -95,14 +94,7 @@ pub fn parse(text: Str, rules: Rulebook, cuts: Map<NameKey, Int> = Map()) -> Lis
     fail Mistake { message: "there's no line such as 'competitor: NAME'" }
   }
 
-  spec listed = competitors
-  for at, edit competitor in competitors {
-    invariant every done in competitors[..at] { done.follows(rules) }
-    invariant competitors.size == listed.size
-    invariant every index, other in competitors { other.key == listed[index].key }
-
-    competitor.add_missing_components(rules)
-  }
+  for edit competitor in competitors { competitor.add_missing_components(rules) }
 
   competitors
 }

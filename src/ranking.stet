@@ -27,11 +27,7 @@ pub fn positions(merits: [Merit?]) -> List<Int?> {
 
   rising = in_rising_order(merits.filter_map(merit => merit?.points))
   keys = merits.map(merit => sort_key(merit, rising))
-  prove every merit in merits {
-    if merit is some(own) { rising.has(own.points) }
-  }
 
-  prove every at, merit in merits { is_key_of(keys[at], merit, rising) }
   prove every at, merit in merits {
     if merit is some(own) and keys[at] is some(key) {
       1 + number_before(key, keys) == own.position_among(merits)
@@ -103,7 +99,6 @@ fn positions_by_key(keys: [SortKey?]) -> List<Int?> {
   best_first = keys.filter_map(key => key).sorted()
   var found = List<Int?>()
   for at, key in keys {
-    invariant found.size == at
     invariant every done in 0..at { is_position_of(found[done], keys[done], keys) }
 
     if key is some(own) {

@@ -89,7 +89,6 @@ fn rank(field: [Figures?]) -> List<Showing> {
     if figures is some(own) { subtotals.has(own.subtotal) }
   }
 
-  prove every at, figures in field { is_merit_of(merits[at], figures, subtotals) }
   prove every at, figures in field {
     if figures is some(own) and merits[at] is some(merit) {
       merit.position_among(merits)

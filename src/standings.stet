@@ -68,13 +68,10 @@ fn cells(contest: Event) -> List<List<Text>> {
   places = places_by_sum(contest.entrants)
   listed = in_order(contest.entrants)
   var grid: List<List<Text>> = [headings(contest.segment_count)]
-  for at, entrant in listed {
-    invariant shows_rows(grid, listed[..at], contest.segment_count)
-
+  for entrant in listed {
     grid.push(row_cells(entrant, contest.segment_count, note(entrant, places)))
   }
 
-  prove is_in_order(listed, contest.entrants) and shows_rows(grid, listed, contest.segment_count)
   grid
 }
 
@@ -96,9 +93,7 @@ fn row_cells(entrant: Entrant, segment_count: Size, remark: Str) -> List<Text> {
   claim shows_entrant(result, entrant, segment_count)
 
   var row: List<Text> = [if entrant.place is some(place) { "{place}" } else { "-" }, entrant.name]
-  spec place_cell = row[0]
   for at in 0..segment_count {
-    invariant row.size == 2 * at + 2 and row[0] == place_cell and row[1] == entrant.name
     invariant every done in 0..at {
       shows_showing(row[2 * done + 2], row[2 * done + 3], entrant.showings.get(done) else :absent)
     }
