@@ -31,7 +31,7 @@ data Options { standings: Bool, files: List<cli.File> }
     standings or files.size <= 2, "too many arguments for RULEBOOK MARKS: expected 2",
     files.size > 0 and files.size % 2 == 0, "--standings needs RULEBOOK MARKS for each segment"
 
-Options is cli.Cli { files as "FILE" }
+Options is cli.Cli { files as "RULEBOOK MARKS" }
 
 type BadInput { message: Text }
 

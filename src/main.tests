@@ -464,6 +464,10 @@ test "breakdowns take one pair of files, and standings one pair or more" with sc
     ("", "too few arguments for RULEBOOK MARKS: expected 2"),
     ("rules", "too few arguments for RULEBOOK MARKS: expected 2"),
     ("rules marks rules marks", "too many arguments for RULEBOOK MARKS: expected 2"),
+    (
+      "rules -",
+      "RULEBOOK MARKS: - isn't accepted in place of a file. For a file with that name, write ./-",
+    ),
     ("--standings", "--standings needs RULEBOOK MARKS for each segment"),
     ("--standings rules", "--standings needs RULEBOOK MARKS for each segment"),
     ("--standings rules marks rules", "--standings needs RULEBOOK MARKS for each segment"),
