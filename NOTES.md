@@ -1,7 +1,10 @@
 # Notes
 
 ## Open questions about the spec
-None.
+- Should a deduction that isn't a whole number of hundredths, such as `0.125` or `1/3`, be allowed?
+  An amount may be any number above zero, and is to be shown with two decimal places, but these
+  can't be without breaking rules 3 and 6. For now they're taken off and shown exactly, as `-0.125`
+  and `-1/3`, so that the breakdown still adds up.
 
 ## Rules that must always hold
 1. Exactly the stated number of highest and lowest marks are dropped, even when judges tie, and
@@ -24,6 +27,8 @@ None.
     reordering competitors in the files never changes a place.
 12. Each segment's score in the standings is the total that its breakdown gives.
 13. Whoever is cut keeps that place and sum for good, and isn't scored in a later segment.
+14. Each deduction comes off its own competitor's total exactly once.
+15. A deduction never changes an item's score or a subtotal.
 
 ## Other rules that a user would notice
 - A panel has too few marks when none would be left after trimming. One remaining mark is its own
@@ -41,7 +46,10 @@ None.
 - Multipliers and base values have no range, and may be negative. So may marks, unless the rulebook
   gives their kind a range.
 - A range's upper end needn't be on a step, but then it can't be given as a mark.
-- A competitor with no items at all gets no total, rather than 0.00.
+- A competitor with no items at all gets no total, rather than 0.00, even if they have deductions.
+- A deduction's name is printed as its own line spells it, with one space between its words. It
+  can't contain a colon or be wholly invisible. It may be an item's name, and has nothing to do with
+  that item.
 - A competitor can't be listed twice, even in different case or spacing. An item's name has to match
   the rulebook's in case, and can't contain a colon.
 - Names that differ only in invisible characters, such as a zero-width space, or in how an accent is
