@@ -566,3 +566,40 @@ test "a cut bars someone from every later segment" with scenarios {
     refusal("marks3:1: 'Cy' was cut after segment 1"),
   )
 }
+
+test "the standings use totals less deductions, and a fall doesn't lose a tie-break"
+    with scenarios {
+  short = skater("Bo", "1.5", "7.5")
+    + "competitor: Ada\nelement 2A: 2\ndeduction Fall: 1\ncomponent Skills: 8\n"
+    + skater("Cy", "2", "8.5")
+    + "deduction Fall: 1\ndeduction Fall: 1\n"
+  free = skater("Ada", "1", "8") + "deduction Time violation: 0.5\n" + skater("Bo", "1", "7.75")
+  segments: List<(Text, Text)> = [
+    ("{short_rules}tie-break: element\nadvance: 2\n", short),
+    (short_rules, free),
+  ]
+  expect_standings(segments, CommandResult {
+    stdout: """
+      Place  Competitor  Score 1  Rank 1  Score 2  Rank 2  Total  Note
+      1      Bo            12.00       2    11.75       1  23.75
+      2      Ada           12.00       1    11.50       2  23.50
+      3      Cy            11.50       3        -       -  11.50  cut after segment 1
+
+      """,
+  })
+}
+
+test "a mistake in a deduction is located, and no scores are printed" with scenarios {
+  (typed, message) = each(
+    (
+      "component Skills: 8\ndeduction Fall: -1",
+      "3: the amount to take off, '-1', isn't above zero",
+    ),
+    (
+      "component Skills: 8\ndeduction Fall: 1\ndeduction Fall: 1 1",
+      "4: a deduction needs one amount, with nothing after it",
+    ),
+    ("deduction Fall: 1\ndeduction: 1\ncomponent Skills: 8", "3: this deduction has no name"),
+  )
+  expect_run(short_rules, "competitor: Ada\n{typed}\n", refusal("marks:{message}"))
+}

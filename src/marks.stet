@@ -16,9 +16,19 @@ pub spec fn MarkedItem.is_in_range(self, rules: Rulebook) -> Bool {
   every mark in @marks { rules.allows(mark.value(), @item.kind) }
 }
 
+pub type Amount = Fraction where it.numerator.sign() > 0
+
+// Points that the referee takes off a total, such as for a fall.
+pub data Deduction { name: Text, amount: Amount }
+
 // An element may be here any number of times. A component has no marks if the file has no line for
 // it. The key is the same for every spelling of the name.
-pub data Competitor { name: Text, key: NameKey, items: List<MarkedItem> }
+pub data Competitor {
+  name: Text,
+  key: NameKey,
+  items: List<MarkedItem>,
+  deductions: List<Deduction>,
+}
 
 // Whether each item has the rulebook's own multiplier and base value and only marks that it allows,
 // and each of the rulebook's components is here exactly once.
@@ -49,6 +59,8 @@ spec fn Competitor.follows_so_far(self, rules: Rulebook) -> Bool {
   }
 }
 
+const keywords = "competitor, element, component or deduction"
+
 // `cuts` has those who may not be listed, each with the number of the segment that was their last.
 pub fn parse(text: Str, rules: Rulebook, cuts: Map<NameKey, Int> = Map()) -> List<Competitor> {
   claim if succeeds { result.size > 0 }
@@ -77,7 +89,12 @@ pub fn parse(text: Str, rules: Rulebook, cuts: Map<NameKey, Int> = Map()) -> Lis
         fail entry.mistake("'{name}' was cut after segment {number}")
       }
 
-      competitors.push(Competitor { name, key, items: [] })
+      competitors.push(Competitor { name, key, items: [], deductions: [] })
+    } else if entry.keyword == "deduction" {
+      deduction = read_deduction(entry)
+      edit competitor = competitors.last()
+        else fail entry.mistake("a deduction needs a line such as 'competitor: NAME' above it")
+      competitor.deductions.push(deduction)
     } else {
       marked = read_marked_item(entry, rules)
       edit competitor = competitors.last()
@@ -109,6 +126,15 @@ fn read_name(entry: Entry) -> Text {
   unicode.words(entry.value).join(" ")
 }
 
+fn read_deduction(entry: Entry) -> Deduction {
+  if NameKey(entry.name).text.is_empty() { fail entry.mistake("this deduction has no name") }
+  [word] = unicode.words(entry.value)
+    else fail entry.mistake("a deduction needs one amount, with nothing after it")
+  amount = Amount.of(entry.read_number(word))
+    else fail entry.mistake("the amount to take off, '{word}', isn't above zero")
+  Deduction { name: entry.name, amount }
+}
+
 fn read_marked_item(entry: Entry, rules: Rulebook) -> MarkedItem {
   claim if succeeds {
     rules.items.get(result.item) == result.rule and result.is_in_range(rules)
@@ -124,7 +150,7 @@ fn read_marked_item(entry: Entry, rules: Rulebook) -> MarkedItem {
   }
 
   kind = Kind.from_name(entry.keyword)
-    else fail entry.mistake("expected competitor, element or component, not '{entry.keyword}'")
+    else fail entry.mistake("expected {keywords}, not '{entry.keyword}'")
   item = rulebook.read_item(kind, entry)
   rule =
     rules.items.get(item) else fail entry.mistake("the rulebook has no {kind.name} '{entry.name}'")

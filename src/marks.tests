@@ -40,7 +40,10 @@ expect refusal("competitor:") == "1: expected 'competitor: NAME'"
 expect refusal("competitor Ada: 1 2 3") == "1: expected 'competitor: NAME'"
 expect refusal("competitor: Zoë Li\ncompetitor: ZOË  LI") == "2: 'ZOË LI' is listed twice"
 expect refusal("element 2A: 1") == "1: marks need a line such as 'competitor: NAME' above them"
-expect refusal("competitor: Ada\n2A: 1") == "2: expected competitor, element or component, not '2A'"
+
+expect refusal("competitor: Ada\n2A: 1")
+  == "2: expected competitor, element, component or deduction, not '2A'"
+
 expect refusal("competitor: Ada\nelement 2a: 1") == "2: the rulebook has no element '2a'"
 expect refusal("competitor: Ada\nelement Style: 1") == "2: the rulebook has no element 'Style'"
 
@@ -133,6 +136,7 @@ test "two names are one exactly when they look the same" (
 test "a name that can't be seen is no name" (hidden: Hidden) {
   expect refusal("competitor: {hidden.typed}") == "1: expected 'competitor: NAME'"
   expect refusal("competitor: Ada\nelement {hidden.typed}: 1") == "2: this element has no name"
+  expect refusal("competitor: Ada\ndeduction {hidden.typed}: 1") == "2: this deduction has no name"
 }
 
 type Part = Int where 0 <= it <= 12
@@ -277,4 +281,47 @@ test "a mark is allowed exactly when it's one of those that its range counts out
   }
 
   expect refusal_under(rule, "{other}: {mark}/{denominator}") == "no mistake"
+}
+
+test "each deduction belongs to the competitor above it, and isn't an item" {
+  competitors = read("""
+    competitor: Ada
+    deduction Fall: 1
+    component Style: 7
+    deduction Time   violation : +1/2
+    deduction Fall: 1.0
+    competitor: Bo
+    competitor: Cy
+    deduction Style: 2
+    """)
+  fall = Deduction { name: "Fall", amount: ratio(1, 1) }
+  expect competitors[0].deductions
+    == [fall, Deduction { name: "Time violation", amount: ratio(1, 2) }, fall]
+  expect competitors[1].deductions.is_empty()
+  expect competitors[2].deductions == [Deduction { name: "Style", amount: ratio(2, 1) }]
+  expect competitors.map(outline) == [["Style 1"], ["Style 0"], ["Style 0"]]
+}
+
+expect refusal_under("judges: 3\n{ranges}", "deduction Fall: 10.1") == "no mistake"
+expect refusal_under("", "deduction: 1") == "2: this deduction has no name"
+
+expect refusal("deduction Fall: 1\ncompetitor: Ada")
+  == "1: a deduction needs a line such as 'competitor: NAME' above it"
+
+test "a deduction has exactly one amount" {
+  value = each("", "1 1", "1 1/2", "- 1", "1 # twice", "late: 1")
+  expect refusal_under(each("", "judges: 2"), "deduction Fall: {value}")
+    == "2: a deduction needs one amount, with nothing after it"
+}
+
+test "an amount has to be a number, even where a mark could be a dash" {
+  word = each("-", "one", "0,5", "1/0", "1pt")
+  expect refusal_under("judges: 1", "deduction Fall: {word}")
+    == "2: '{word}' isn't a number such as 3, -0.25 or 2/3"
+}
+
+test "an amount has to be above zero" {
+  word = each("0", "+0.00", "-0", "0/3", "-1", "-1/1000")
+  expect refusal_under("", "deduction Fall: {word}")
+    == "2: the amount to take off, '{word}', isn't above zero"
 }

@@ -24,7 +24,7 @@ pub type Step =
   | product(Kind)   // that times the multiplier
   | score(Kind)     // that plus any base value
   | subtotal(Kind)  // the sum of a competitor's scores of this kind
-  | total           // the sum of both subtotals
+  | total           // the sum of both subtotals, less any deductions
 
 pub type JudgeCount = Int where it >= 1
 

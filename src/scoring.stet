@@ -136,10 +136,13 @@ pub fn score_competitor(competitor: Competitor, rules: Rulebook) -> Scorecard {
   claim result.name == competitor.name
   claim result.elements.is_right(competitor.items, :element, rules)
   claim result.components.is_right(competitor.items, :component, rules)
+
+  // Each deduction comes off once, before the total is rounded.
+  spec owed = exact_sum(competitor.deductions.map(deduction => deduction.amount))
   claim if result.total is some(total) {
     result.elements.subtotal is some(first)
       and result.components.subtotal is some(second)
-      and total.follows(first.value.value().plus(second.value.value()), :total, rules)
+      and total.follows(first.value.value().plus(second.value.value()).minus(owed), :total, rules)
   }
 
   // No total leaves an item out, and nobody whose panels were all large enough goes without one.
@@ -164,9 +167,10 @@ pub fn score_competitor(competitor: Competitor, rules: Rulebook) -> Scorecard {
     component_is_scored_once(components, competitor, item, rules)
   }
 
+  deducted = fraction.sum(competitor.deductions.map(deduction => deduction.amount))
   total: Figure? = match (elements.subtotal, components.subtotal) {
     (some(first), some(second)) if not competitor.items.is_empty() =>
-      settle(first.value.plus(second.value), :total, rules)
+      settle(first.value.plus(second.value).minus(deducted), :total, rules)
     else => none
   }
 

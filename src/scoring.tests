@@ -1,4 +1,4 @@
-import ./helpers { ratio }
+import ./helpers { Denominator, ratio }
 
 const items = """
   drop lowest: 1
@@ -44,5 +44,27 @@ test "a short panel costs its subtotal and the total, and nothing else" {
 }
 
 test "a competitor with no items has no total, rather than a total of zero" {
-  expect scorecard("drop lowest: 0\ndrop highest: 0", "").total is none
+  expect scorecard("drop lowest: 0\ndrop highest: 0", each("", "deduction Fall: 1")).total is none
+}
+
+test "deductions come off the total once, wherever they are, and change nothing else" (
+  falls: List<(u8, Denominator, u8)>,
+) {
+  plain = scorecard(items, routine)
+  var expected = plain.total?.value else panic("the routine has a total")
+  var typed = routine.lines().map(line => "{line}")
+  for (top, bottom, position) in falls {
+    typed.insert(Int(position) % (typed.size + 1), "deduction Jump: {Int(top) + 1}/{bottom}")
+    expected = expected.minus(ratio(Int(top) + 1, bottom))
+  }
+
+  card = scorecard(items, typed.join("\n"))
+  expect card.total?.value == expected
+  expect card.elements == plain.elements and card.components == plain.components
+}
+
+test "the total is rounded after the deductions, and may be below zero" {
+  (amount, hundredths) = each(("0.005", 1713), ("0.006", 1712), ("20", -286))
+  card = scorecard("{items}round total: toward-zero", "{routine}\ndeduction Fall: {amount}")
+  expect card.total?.value == ratio(hundredths, 100)
 }
