@@ -603,3 +603,105 @@ test "a mistake in a deduction is located, and no scores are printed" with scena
   )
   expect_run(short_rules, "competitor: Ada\n{typed}\n", refusal("marks:{message}"))
 }
+
+fn trimmed_rules() -> Text { short_rules.replace(": 0", ": 1") }
+
+test "deductions are listed after the table, and aren't checked as marks" with scenarios {
+  marks_text = """
+    competitor: Ada
+    element 2A: 1 2 3
+    deduction Fall: 1
+    component Skills: 8 8 9
+    deduction Time violation: 0.5
+    competitor: Bo
+    element 2A: 0 0 1
+    component Skills: 7 7 7
+
+    """
+  expect_run(
+    "{trimmed_rules()}judges: 3\nrange element: -5 to 5 step 1\nrange component: 5 to 10 step 1\n",
+    marks_text,
+    CommandResult {
+      stdout: """
+        Ada
+          Item                Marks (dropped)  Mean  Multiplier  Product  Base  Score
+          2A                  (1) 2 (3)        2.00        1.00     2.00  3.00   5.00
+          Element subtotal                                                       5.00
+          Skills              (8) 8 (9)        8.00        1.00     8.00         8.00
+          Component subtotal                                                     8.00
+          Deduction for Fall: -1.00
+          Deduction for Time violation: -0.50
+          Total: 11.50
+
+        Bo
+          Item                Marks (dropped)  Mean  Multiplier  Product  Base  Score
+          2A                  (0) 0 (1)        0.00        1.00     0.00  3.00   3.00
+          Element subtotal                                                       3.00
+          Skills              (7) 7 (7)        7.00        1.00     7.00         7.00
+          Component subtotal                                                     7.00
+          Total: 10.00
+
+        """,
+    },
+  )
+}
+
+test "a repeated deduction counts each time, and can take a total below zero" with scenarios {
+  marks_text = """
+    competitor: Ada
+    deduction Fall: 2
+    deduction Costume: 1
+    component Skills: 1.004
+    deduction Fall: 2
+
+    """
+  expect_run("{short_rules}round total: toward-zero\n", marks_text, CommandResult {
+    stdout: """
+      Ada
+        Item                Marks (dropped)   Mean  Multiplier  Product  Base  Score
+        Skills              1.004            1.004        1.00    1.004        1.004
+        Component subtotal                                                     1.004
+        Deduction for Fall: -2.00
+        Deduction for Costume: -1.00
+        Deduction for Fall: -2.00
+        Total: -3.99, rounded from -3.996
+
+      """,
+  })
+}
+
+test "deductions are listed even with no total, before the explanations" with scenarios {
+  marks_text = """
+    competitor: Ada
+    element 2A: 1 2
+    component Skills: 8 8 8
+    deduction Fall: 1
+    competitor: Bo
+    deduction Late start: 1
+
+    """
+  expect_run(trimmed_rules(), marks_text, CommandResult {
+    exit_code: 1,
+    stdout: """
+      Ada
+        Item                Marks (dropped)  Mean  Multiplier  Product  Base     Score
+        2A                  1 2                                               no score
+        Element subtotal                                                      no score
+        Skills              (8) 8 (8)        8.00        1.00     8.00            8.00
+        Component subtotal                                                        8.00
+        Deduction for Fall: -1.00
+        No score for element 2A: it has 2 marks, and needs 3 to leave one after dropping the 1 lowest and 1 highest.
+        Total: no score
+
+      Bo
+        Item                Marks (dropped)  Mean  Multiplier  Product  Base     Score
+        Skills                                                                no score
+        Component subtotal                                                    no score
+        Deduction for Late start: -1.00
+        No score for component Skills: it has 0 marks, and needs 3 to leave one after dropping the 1 lowest and 1 highest.
+        Total: no score
+
+      """,
+    stderr: "panelscore: 2 competitors have no total\n",
+  })
+}

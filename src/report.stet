@@ -2,7 +2,7 @@
 import printf
 import unicode
 import ./fraction { Fraction }
-import ./marks { MarkedItem }
+import ./marks { Deduction, MarkedItem }
 import ./layout { shows_card, shows_figure, shows_panel, shows_row, shows_section, shows_total }
 import ./numeral
 import ./panel { Panel, Trim }
@@ -20,11 +20,13 @@ pub fn render(card: Scorecard, trim: Trim) -> Text {
   // Nobody's scores are printed under another name.
   claim result.bytes.starts_with(printf.replace_control_chars(card.name).bytes + "\n")
 
-  // After the table, each item that has no score is explained, and then comes the total.
+  // After the table come the deductions, an explanation for each item that has no score, and then
+  // the total.
   claim any total: Text {
     shows_total(total, card.total)
       and result.bytes.ends_with(
         "\n"
+          + deduction_lines(card.deductions).bytes
           + explanations(card.elements, trim).bytes
           + explanations(card.components, trim).bytes
           + "  Total: "
@@ -34,8 +36,9 @@ pub fn render(card: Scorecard, trim: Trim) -> Text {
   }
 
   name = printf.replace_control_chars(card.name)
+  deducted = deduction_lines(card.deductions)
   explained = explanations(card.elements, trim) + explanations(card.components, trim)
-  "{name}\n{table_text(card)}{explained}  Total: {total_text(card.total)}\n"
+  "{name}\n{table_text(card)}{deducted}{explained}  Total: {total_text(card.total)}\n"
 }
 
 fn table_text(card: Scorecard) -> Text {
@@ -50,6 +53,18 @@ fn table_text(card: Scorecard) -> Text {
   }
 
   text
+}
+
+fn deduction_lines(deductions: [Deduction]) -> Text {
+  var text = ""
+  for deduction in deductions { text.add(deduction_line(deduction)) }
+  text
+}
+
+// An amount such as 0.125 is shown in full, since no rulebook rounds it.
+fn deduction_line(deduction: Deduction) -> Text {
+  name = printf.replace_control_chars(deduction.name)
+  "  Deduction for {name}: -{score_text(deduction.amount)}\n"
 }
 
 fn explanations(section: Section, trim: Trim) -> Text {

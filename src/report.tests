@@ -78,3 +78,18 @@ test "a name keeps its invisible characters, and an item is spelled as in the ru
   expect text.starts_with("A\u{200c}da\n")
   expect text.count("Ste\u{200c}ps") == 3 and not text.contains("Steps")
 }
+
+expect rendered("drop lowest: 0\ndrop highest: 0", "competitor: Cy\ndeduction Late start: 1")
+  == "Cy\n  No marks were given.\n  Deduction for Late start: -1.00\n  Total: no score\n"
+
+test "a deduction is shown with two places, unless that would change it" {
+  (typed, shown) =
+    each(("+2", "2.00"), ("1/4", "0.25"), ("0.5000", "0.50"), ("0.004", "0.004"), ("1/3", "1/3"))
+  text = rendered("{rules_text}round total: floor", "{routine}\ndeduction Fall: {typed}")
+  expect text.contains("\n  Deduction for Fall: -{shown}\n  Total: ")
+}
+
+test "a deduction's name can't send commands to the terminal" {
+  text = rendered(rules_text, "{routine}\ndeduction \u{1b}[2J: 1")
+  expect text.contains("\n  Deduction for \u{fffd}[2J: -1.00\n")
+}

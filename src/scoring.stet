@@ -1,6 +1,6 @@
 // Works out a competitor's scores, and keeps each step's figure for the breakdown.
 import ./fraction { Fraction, Ratio, exact_sum }
-import ./marks { Competitor, MarkedItem }
+import ./marks { Competitor, Deduction, MarkedItem }
 import ./panel { Panel }
 import ./rounding { rounds_to }
 import ./rulebook { Item, ItemRule, Kind, Rulebook, Step }
@@ -16,7 +16,13 @@ pub data Row { marked: MarkedItem, working: Working? }
 // A competitor's items of one kind.
 pub data Section { rows: List<Row>, subtotal: Figure? }
 
-pub data Scorecard { name: Text, elements: Section, components: Section, total: Figure? }
+pub data Scorecard {
+  name: Text,
+  elements: Section,
+  components: Section,
+  deductions: List<Deduction>,
+  total: Figure?,
+}
 
 // Whether this is `exact`, rounded if the rulebook names `step` and untouched if it doesn't.
 pub spec fn Figure.follows(self, exact: Ratio, step: Step, rules: Rulebook) -> Bool {
@@ -133,7 +139,7 @@ fn score_section(items: [MarkedItem], kind: Kind, rules: Rulebook) -> Section {
 
 pub fn score_competitor(competitor: Competitor, rules: Rulebook) -> Scorecard {
   proved require competitor.follows(rules)
-  claim result.name == competitor.name
+  claim result.name == competitor.name and result.deductions == competitor.deductions
   claim result.elements.is_right(competitor.items, :element, rules)
   claim result.components.is_right(competitor.items, :component, rules)
 
@@ -174,5 +180,11 @@ pub fn score_competitor(competitor: Competitor, rules: Rulebook) -> Scorecard {
     else => none
   }
 
-  Scorecard { name: competitor.name, elements, components, total }
+  Scorecard {
+    name: competitor.name,
+    elements,
+    components,
+    deductions: competitor.deductions,
+    total,
+  }
 }
