@@ -128,6 +128,7 @@ test "a damaged file is scored or refused, and never crashes the program" (
   var rulebook_bytes =
     concat([checks, rules, "element 2A: multiplier 1/3 base 3.30\nround total: floor"])
   var marks_bytes = copy "competitor: Zoë\nelement 2A: -1 +2 +1/2\ncomponent Style: 7.5 8 9".bytes
+  marks_bytes.extend(each("", "\ndeduction Fall: 1/2"))
   edit damaged = if damages_rulebook { rulebook_bytes } else { marks_bytes }
   index = Int(position) % damaged.size
   if new_byte is some(byte) { damaged[index] = byte } else { damaged.truncate(index) }

@@ -127,6 +127,16 @@ class Competition:
             self.routines.append(list(zip(names, panels)))
         self.judges = None
         self.ranges = {}  # (low, high, step) for each kind
+        self.deductions = [[] for _ in self.routines]  # (items above it, name, amount), in file order
+
+    def add_deductions(self, rng, draw, counts, has_slip):
+        """A slip is an amount that may be zero or below."""
+        for routine, deductions in zip(self.routines, self.deductions):
+            for position in sorted(rng.randint(0, len(routine)) for _ in range(rng.choice(counts))):
+                amount = draw(rng)
+                while Fraction(amount) <= 0 and not (has_slip and rng.random() < 0.1):
+                    amount = draw(rng)
+                deductions.append((position, rng.choice(["Fall", "Time violation", "Jump"]), amount))
 
     def add_checks(self, rng):
         """States a panel's size and ranges that all of the marks fit, with dashes for absent judges."""
@@ -162,14 +172,22 @@ class Competition:
         values = [Fraction(mark) for mark in marks if mark != "-"]
         return all(low <= value <= high and (not step or (value - low) % step == 0) for value in values)
 
+    def marks_lines(self):
+        """Yields each line of the marks file, and whether it's allowed."""
+        for index, (routine, deductions) in enumerate(zip(self.routines, self.deductions)):
+            yield f"competitor: Skater {index}", True
+            lines = [
+                (" ".join([f"{self.rules[name][0]} {name}:", *typed(marks)]), self.allows(name, marks))
+                for name, marks in routine
+            ]
+            for position, name, amount in reversed(deductions):
+                lines.insert(position, (f"deduction {name}: {amount}", Fraction(amount) > 0))
+            yield from lines
+
     def first_refused_line(self):
-        line_number = 0
-        for routine in self.routines:
-            line_number += 1
-            for name, marks in routine:
-                line_number += 1
-                if not self.allows(name, marks):
-                    return line_number
+        for line_number, (_, is_allowed) in enumerate(self.marks_lines(), 1):
+            if not is_allowed:
+                return line_number
         return None
 
     def write_files(self):
@@ -184,10 +202,8 @@ class Competition:
             for step, mode in self.modes.items():
                 print(f"round {step}: {mode}", file=file)
         with open("marks", "w") as file:
-            for index, routine in enumerate(self.routines):
-                print(f"competitor: Skater {index}", file=file)
-                for name, marks in routine:
-                    print(f"{self.rules[name][0]} {name}:", *typed(marks), file=file)
+            for line, _ in self.marks_lines():
+                print(line, file=file)
 
     def settle(self, step, exact, shown):
         """Returns the value that a step passes on, and adds the words for it to `shown`."""
@@ -212,7 +228,7 @@ class Competition:
         shown += [written(Fraction(base))] if base else []
         return self.settle(f"{kind} score", product + Fraction(base or 0), shown)
 
-    def breakdown(self, routine):
+    def breakdown(self, routine, deductions):
         """Returns the words of each line below the headings."""
         missing = [name for name in ["Skills", "Style"] if name not in dict(routine)]
         routine = [(name, [mark for mark in marks if mark != "-"]) for name, marks in routine]
@@ -232,10 +248,12 @@ class Competition:
                     rows[-1] += ["no", "score"]
                 else:
                     subtotals.append(self.settle(f"{kind} subtotal", sum(scores), rows[-1]))
+        rows += [f"Deduction for {name}: {written(-Fraction(amount))}".split() for _, name, amount in deductions]
         if explanations:
             return rows + explanations + [["Total:", "no", "score"]]
-        total = self.settle("total", sum(subtotals), [])
-        origin = "" if total == sum(subtotals) else f", rounded from {written(sum(subtotals))}"
+        exact = sum(subtotals) - sum(Fraction(amount) for _, _, amount in deductions)
+        total = self.settle("total", exact, [])
+        origin = "" if total == exact else f", rounded from {written(exact)}"
         return rows + [f"Total: {written(total)}{preview(total)}{origin}".split()]
 
     def explanation(self, kind, name, count):
@@ -246,14 +264,15 @@ class Competition:
         )
 
 
-def check(seed, draw, competitor_count, element_counts, panel_sizes, has_checks=False, has_slip=False):
+def check(seed, draw, competitor_count, element_counts, panel_sizes, has_checks=False, has_slip=False, deduction_counts=(0,)):
     rng = random.Random(seed)
     competition = Competition(rng, draw, competitor_count, element_counts, panel_sizes)
     if has_checks:
         competition.add_checks(rng)
     if has_slip:
         competition.make_slip(rng)
-    case = f"seed {seed} of {draw.__name__}, {has_checks=}, {has_slip=}"
+    competition.add_deductions(rng, draw, deduction_counts, has_slip)
+    case = f"seed {seed} of {draw.__name__}, {has_checks=}, {has_slip=}, {deduction_counts=}"
     competition.write_files()
     run = subprocess.run([os.environ["PROGRAM"], "rulebook", "marks"], capture_output=True, text=True)
     if line_number := competition.first_refused_line():
@@ -266,7 +285,7 @@ def check(seed, draw, competitor_count, element_counts, panel_sizes, has_checks=
     for index, (block, routine) in enumerate(zip(blocks, competition.routines)):
         name, _headings, *lines = block.splitlines()
         assert name == f"Skater {index}", (case, name)
-        expected = competition.breakdown(routine)
+        expected = competition.breakdown(routine, competition.deductions[index])
         assert [line.split() for line in lines] == expected, f"{case}:\n{block}\n{expected}"
         unscored += expected[-1] == ["Total:", "no", "score"]
     subject = "1 competitor has" if unscored == 1 else f"{unscored} competitors have"
@@ -279,6 +298,7 @@ for draw, runs in [(short_number, 300), (long_number, 60), (near_miss, 60), (wor
     for seed in range(runs):
         check(seed, draw, competitor_count=4, element_counts=range(4), panel_sizes=PANEL_SIZES)
         check(seed, draw, 4, range(4), PANEL_SIZES, has_checks=True, has_slip=seed % 3 > 0)
+        check(seed, draw, 4, range(4), PANEL_SIZES, seed % 2 == 0, seed % 4 == 0, deduction_counts=range(4))
 
 # Nothing limits the input's size, so these go far past a real competition in each direction.
 check(1, short_number, competitor_count=1000, element_counts=[12], panel_sizes=[9])
@@ -286,3 +306,5 @@ check(2, short_number, competitor_count=1, element_counts=[10_000], panel_sizes=
 check(3, short_number, competitor_count=1, element_counts=[1], panel_sizes=[20_000])
 check(4, huge_number, competitor_count=1, element_counts=[2], panel_sizes=[5])
 check(5, short_number, competitor_count=1, element_counts=[1], panel_sizes=[20_000], has_checks=True)
+check(6, short_number, competitor_count=1, element_counts=[1], panel_sizes=[5], deduction_counts=[20_000])
+check(7, huge_number, competitor_count=1, element_counts=[0], panel_sizes=[5], deduction_counts=[2])

@@ -43,7 +43,8 @@ def read_cards(files, tie_break):
 
 
 class Event:
-    def __init__(self):
+    def __init__(self, has_deductions):
+        self.has_deductions = has_deductions
         self.files, self.spellings, self.cards, self.ranks, self.cuts = [], {}, [], [], {}
 
     def add_segment(self, rng, names):
@@ -59,6 +60,9 @@ class Event:
             self.spellings.setdefault(name, spelling)
             items = ["element Jump"] * rng.randrange(3) + ["component Style"] * (rng.random() < 0.95)
             routines.append([f"competitor: {spelling}"] + [f"{item}: {rng.choice(marks)}" for item in items])
+            if self.has_deductions:
+                amounts = [mark for mark in rng.choices(marks, k=2) if Fraction(mark) > 0]
+                routines[-1] += [f"deduction Fall: {amount}" for amount in amounts]
         self.files += [f"rules{len(self.cards)}", f"marks{len(self.cards)}"]
         write(self.files[-2], rules)
         write(self.files[-1], sum(routines, []))
@@ -126,8 +130,8 @@ def check_fairness(rows):
                 assert place < other_place, rows
 
 
-def check(seed):
-    rng, event, routines = random.Random(seed), Event(), []
+def check(seed, has_deductions=False):
+    rng, event, routines = random.Random(seed), Event(has_deductions), []
     for _ in range(rng.randint(1, 4)):
         names = [name for name in (f"skater {index}" for index in range(9)) if name not in event.cuts]
         names = [name for name in names if rng.random() < 0.93] or names
@@ -172,6 +176,8 @@ def check_large(competitor_count, segment_count):
 
 for seed in range(400):
     check(seed)
+for seed in range(400, 550):
+    check(seed, has_deductions=True)
 
 # Nothing limits the input's size, so these go far past a real event in each direction.
 check_large(competitor_count=20_000, segment_count=2)
