@@ -76,6 +76,32 @@ pub proof fn equals_are_multiples_alike(first: Ratio, second: Ratio, unit: Ratio
   claim first.is_multiple_of(unit) == second.is_multiple_of(unit)
 }
 
+// Nor does a difference depend on how its terms are written.
+pub proof fn equals_subtract_alike(
+  difference: Ratio,
+  whole: Ratio,
+  part: Ratio,
+  same_whole: Ratio,
+  same_part: Ratio,
+) {
+  require difference.equals(whole.minus(part)), whole.equals(same_whole), part.equals(same_part)
+  claim difference.equals(same_whole.minus(same_part))
+
+  prove difference.equals(same_whole.minus(part))
+}
+
+pub proof fn subtracting_lowers(difference: Ratio, whole: Ratio, part: Ratio) {
+  require difference.equals(whole.minus(part))
+  claim difference.is_below(whole) == (part.top > 0)
+}
+
+pub proof fn positive_terms_add_up(terms: [Fraction]) {
+  require every term in terms { term.value().top > 0 }
+  claim terms.is_empty() or exact_sum(terms).top > 0
+
+  if terms.size > 0 { positive_terms_add_up(terms[..terms.size - 1]) }
+}
+
 // There's one way to store each value, so `==` tells whether two fractions are the same number.
 pub proof fn Fraction.equals_by_value(self, other: Fraction) {
   claim (self == other) == @value().equals(other.value())

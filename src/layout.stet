@@ -85,6 +85,14 @@ pub spec fn shows_figure(cell: Text, figure: Figure) -> Bool {
   }
 }
 
+// Whether the line has this name, and then exactly this amount after a minus sign.
+pub spec fn shows_deduction(line: Text, name: Text, amount: Fraction) -> Bool {
+  any number: Text {
+    line.bytes == "  Deduction for " + name.bytes + ": -" + number.bytes + "\n"
+      and spells(number, amount)
+  }
+}
+
 pub spec fn shows_total(text: Text, total: Figure?) -> Bool {
   figure = total else return text == "no score"
   if figure.value.value().equals(figure.exact.value()) {

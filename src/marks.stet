@@ -127,6 +127,13 @@ fn read_name(entry: Entry) -> Text {
 }
 
 fn read_deduction(entry: Entry) -> Deduction {
+  spec words = unicode.words(entry.value)
+  spec has_amount = words.size == 1 and meaning(words[0]) is some(number) and number.top > 0
+  claim succeeds == (has_amount and not NameKey(entry.name).text.is_empty())
+  claim if succeeds {
+    result.name == entry.name and spells(words[0], result.amount)
+  }
+
   if NameKey(entry.name).text.is_empty() { fail entry.mistake("this deduction has no name") }
   [word] = unicode.words(entry.value)
     else fail entry.mistake("a deduction needs one amount, with nothing after it")
@@ -233,6 +240,7 @@ fn Competitor.add_missing_components(edit self, rules: Rulebook) {
 
   // Nothing that was read is changed, and no marks are made up.
   claim @name == old @name and @key == old @key and (old @items).is_prefix_of(@items)
+  claim @deductions == old @deductions
   claim every added in @items[(old @items).size..] {
     added.item.kind == :component and added.marks.is_empty()
   }

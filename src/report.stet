@@ -3,7 +3,9 @@ import printf
 import unicode
 import ./fraction { Fraction }
 import ./marks { Deduction, MarkedItem }
-import ./layout { shows_card, shows_figure, shows_panel, shows_row, shows_section, shows_total }
+import ./layout {
+  shows_card, shows_deduction, shows_figure, shows_panel, shows_row, shows_section, shows_total,
+}
 import ./numeral
 import ./panel { Panel, Trim }
 import ./scoring { Figure, Row, Scorecard, Section }
@@ -56,6 +58,8 @@ fn table_text(card: Scorecard) -> Text {
 }
 
 fn deduction_lines(deductions: [Deduction]) -> Text {
+  claim result.bytes == deductions.flat_map(deduction => deduction_line(deduction).bytes)
+
   var text = ""
   for deduction in deductions { text.add(deduction_line(deduction)) }
   text
@@ -63,6 +67,8 @@ fn deduction_lines(deductions: [Deduction]) -> Text {
 
 // An amount such as 0.125 is shown in full, since no rulebook rounds it.
 fn deduction_line(deduction: Deduction) -> Text {
+  claim shows_deduction(result, printf.replace_control_chars(deduction.name), deduction.amount)
+
   name = printf.replace_control_chars(deduction.name)
   "  Deduction for {name}: -{score_text(deduction.amount)}\n"
 }

@@ -137,6 +137,28 @@ fn score_section(items: [MarkedItem], kind: Kind, rules: Rulebook) -> Section {
   Section { rows, subtotal: settle(fraction.sum(scores), :subtotal(kind), rules) }
 }
 
+fn net_total(first: Fraction, second: Fraction, deductions: [Deduction]) -> Fraction {
+  spec earned = first.value().plus(second.value())
+  spec owed = exact_sum(deductions.map(deduction => deduction.amount))
+  claim result.value().equals(earned.minus(owed))
+
+  // Deductions always cost something, and nobody loses anything without one.
+  claim if deductions.is_empty() {
+    result.value().equals(earned)
+  } else {
+    result.value().is_below(earned)
+  }
+
+  gross = first.plus(second)
+  amounts: List<Fraction> = deductions.map(deduction => deduction.amount)
+  deducted = fraction.sum(amounts)
+  net = gross.minus(deducted)
+  proof fraction.equals_subtract_alike(net.value(), gross.value(), deducted.value(), earned, owed)
+  proof fraction.positive_terms_add_up(amounts)
+  proof fraction.subtracting_lowers(net.value(), earned, owed)
+  net
+}
+
 pub fn score_competitor(competitor: Competitor, rules: Rulebook) -> Scorecard {
   proved require competitor.follows(rules)
   claim result.name == competitor.name and result.deductions == competitor.deductions
@@ -173,10 +195,9 @@ pub fn score_competitor(competitor: Competitor, rules: Rulebook) -> Scorecard {
     component_is_scored_once(components, competitor, item, rules)
   }
 
-  deducted = fraction.sum(competitor.deductions.map(deduction => deduction.amount))
   total: Figure? = match (elements.subtotal, components.subtotal) {
     (some(first), some(second)) if not competitor.items.is_empty() =>
-      settle(first.value.plus(second.value).minus(deducted), :total, rules)
+      settle(net_total(first.value, second.value, competitor.deductions), :total, rules)
     else => none
   }
 
@@ -186,5 +207,18 @@ pub fn score_competitor(competitor: Competitor, rules: Rulebook) -> Scorecard {
     components,
     deductions: competitor.deductions,
     total,
+  }
+}
+
+// Deductions never change an item's score or a subtotal, or whether there's a total.
+pub proof fn deductions_leave_scores_alone(first: Competitor, second: Competitor, rules: Rulebook) {
+  require first.follows(rules), second.follows(rules), first.items == second.items
+
+  claim if score_competitor(first, rules) returns one {
+    if score_competitor(second, rules) returns other {
+      one.elements == other.elements
+        and one.components == other.components
+        and (one.total is none) == (other.total is none)
+    }
   }
 }
