@@ -86,8 +86,6 @@ pub proof fn equals_subtract_alike(
 ) {
   require difference.equals(whole.minus(part)), whole.equals(same_whole), part.equals(same_part)
   claim difference.equals(same_whole.minus(same_part))
-
-  prove difference.equals(same_whole.minus(part))
 }
 
 pub proof fn subtracting_lowers(difference: Ratio, whole: Ratio, part: Ratio) {
