@@ -2,8 +2,9 @@
 
 Turns judges' marks into competition scores. For each element and component it drops the highest
 and lowest marks, averages the rest, applies the rulebook's multiplier and adds any base value. It
-works in exact fractions, and rounds to hundredths only where the rulebook says to. It can also add
-up an event's segments and say who won: see [Standings](#standings).
+takes any [deductions](#deductions) off the total. It works in exact fractions, and rounds to
+hundredths only where the rulebook says to. It can also add up an event's segments and say who won:
+see [Standings](#standings).
 
 Build it with `stet release -o out/panelscore`, and give it a rulebook and a file of marks:
 
@@ -79,7 +80,7 @@ A `round` line names a step, and how to round it. No other step is rounded, not 
 | `element product`, `component product` | that times the multiplier |
 | `element score`, `component score` | that plus any base value |
 | `element subtotal`, `component subtotal` | the sum of a competitor's scores of that kind |
-| `total` | the sum of both subtotals |
+| `total` | the sum of both subtotals, less any deductions |
 
 A mode that begins with `half` goes to the nearest hundredth, and says where an exact half goes.
 
@@ -121,6 +122,37 @@ Some slips still get through. A missing or doubled element line can't be noticed
 different elements and may repeat one. A file needn't end with a line break, so a last line that's
 cut short is noticed only if it breaks one of the rules above: `8.2` for `8.25` is off the step, but
 `1` for `10` is scored.
+
+### Deductions
+
+For points that the referee takes off, write `deduction NAME: AMOUNT` in the marks file, anywhere
+among that competitor's items.
+
+```
+deduction Fall: 1
+deduction Time violation: 0.5
+```
+
+- The name is written like an item's, but needs no rulebook entry. It may be repeated, and each line
+  counts.
+- The amount is one number above zero, with nothing after it. It isn't a mark, so `judges`, `range`
+  and `drop` don't apply to it.
+
+The total is both subtotals less the deductions, and any `round total` comes after that. It may be
+below zero, and it's the total that the standings use. A deduction changes no item's score and no
+subtotal, including the one that breaks ties. It isn't an item, so someone with nothing else gets no
+total.
+
+A breakdown lists them after its table, in the order of the file, even if there's no total.
+
+```
+  Deduction for Fall: -1.00
+  Deduction for Time violation: -0.50
+  Total: 11.50
+```
+
+An amount is never rounded, so one that doesn't fit two decimal places is shown in full, as `-0.125`
+or `-1/3`.
 
 ## Standings
 
@@ -188,6 +220,8 @@ These are proved for numbers, panels and competitions of any size.
   gives its kind, and an `advance` line its number.
 - Every competitor gets each of the rulebook's components exactly once, and every item gets the
   rulebook's own multiplier and base value. No mark that's out of range or off its step is scored.
+- A competitor's `deduction` line is accepted exactly when it has a name, and just one word after
+  the colon, which is a number above zero. It gives that name and that amount.
 
 **Scoring,** for the rules and marks that were read
 - Exactly the stated numbers of marks are dropped, even when judges tie, and they're the lowest and
@@ -195,6 +229,9 @@ These are proved for numbers, panels and competitions of any size.
   the range of the marks that were kept.
 - An item's score is its mean times its multiplier, plus any base value. A total adds up each of the
   competitor's items once. Nothing is lost in the arithmetic, and every fraction is in lowest terms.
+- Each of a competitor's deductions comes off their total once, before it's rounded, and they always
+  lower that unrounded total. They never change an item's score, a subtotal or whether there's a
+  total.
 - A value is rounded at the steps that the rulebook names, in the mode that it names, and nowhere
   else. One rounding never puts a lower value above a higher one.
 - An item has no score exactly when no mark would be left to average. A competitor has a total
@@ -219,8 +256,9 @@ These are proved for numbers, panels and competitions of any size.
   such as `7/3 (2.3333...)` is its first four places.
 - Each cell of a breakdown's table holds the number that belongs under its heading. It has an arrow
   exactly when rounding changed that number.
-- A breakdown begins with its competitor's name. It ends with an explanation for each item that has
-  no score, and then with the total.
+- A breakdown begins with its competitor's name. It ends with a line for each deduction, in order
+  and with its name and exact amount, an explanation for each item that has no score, and then the
+  total.
 - Unless output is lost, each competitor's breakdown is printed once, in order. The exit code is
   then 0 if everyone has a total, and 1 if not.
 - The standings' table has one row for each competitor, by place, with the unplaced last. Its cells
@@ -235,8 +273,8 @@ integers stay in range, is checked at run time wherever the compiler can't prove
 
 These are only tested:
 - Splitting the files into lines and words, and filing each line under the right competitor, item or
-  step. So it's only tested that no element's line is lost on the way in, and that every line's
-  entries are counted.
+  step. So it's only tested that no element's or deduction's line is lost, doubled or given to
+  someone else on the way in, and that every line's entries are counted.
 - Gathering the rulebook's lines into one set of rules, accepting every valid file, and reporting a
   mistake with its file and line. What a refusal says is only tested too.
 - Telling whether two names are the same.
@@ -246,13 +284,14 @@ These are only tested:
 - The standings' headings and notes, and the order of rows that are level or unplaced.
 - That reordering the competitors in the files changes no place, and that nobody who went on is
   placed behind someone who was cut.
-- Which way a number is written: as a decimal if it ends, and with at least two places for a score.
+- Which way a number is written: as a decimal if it ends, and with at least two places for a score
+  or a deduction.
 - The other exit codes.
 
 test/model.py compares every word of each breakdown's rows and total with a separate model's, on
 random competitions and very large ones. Its numbers include long decimals, ones that are a hair
-from a tie or an exact half, and ones with thousands of digits. It also makes slips in the marks,
-and checks which of them are refused, and at which line.
+from a tie or an exact half, and ones with thousands of digits. It also makes slips in the marks
+and the deductions, and checks which of them are refused, and at which line.
 
 test/standings.py does the same for the standings, on random events that are full of ties, cuts and
 withdrawals. It takes its totals from the breakdowns, and runs each event again with the competitors
