@@ -204,20 +204,22 @@ breakdowns.
 
 ## What's proved, and what isn't
 
-These are proved for numbers, panels and competitions of any size.
+These are proved for numbers, panels and competitions of any size. The jobs that are only tested
+are listed after them.
 
-**Reading**
+**Reading,** once a file has been split into lines and words
 - A word counts as a number exactly when it's written like `3`, `-0.25` or `+2/3` and doesn't divide
   by zero. It gets exactly the value that's written.
-- The words after the colon in a line of marks are accepted exactly when there's one for each of the
-  rulebook's judges, if it has `judges`, no two form a pair like `7 1/2`, and each is a number that's
-  within any range for its kind and on its step, or else a dash under `judges`.
-- Each of those words but a dash becomes one mark, and a dash becomes none. A multiplier or a base
-  value is the number that follows its name.
-- A `drop` line gives the end and the count that are written on it, and a `round` line gives the
-  step and the mode that are written on it. A `judges` line gives its count, and a `range` line its
-  kind, ends and step. A range is accepted only if it allows its own lower end. A `tie-break` line
-  gives its kind, and an `advance` line its number.
+- A line's marks are accepted exactly when all of these hold:
+  - Each entry is a number, or a dash if the rulebook has `judges`.
+  - Each number is within any range for its kind, and on its step.
+  - There's one entry for each judge, if the rulebook has `judges`.
+  - No two entries form a pair like `7 1/2`.
+- Each of those numbers becomes one mark, and a dash becomes none.
+- Multipliers, base values, and the `drop`, `judges`, `range`, `tie-break` and `advance` lines are
+  read as they're written. A range that's accepted allows at least one mark.
+- A `round` line gives the step and the mode that have the names written on it. That each has the
+  right name, so that `floor` rounds down and not up, is only tested.
 - Every competitor gets each of the rulebook's components exactly once, and every item gets the
   rulebook's own multiplier and base value. No mark that's out of range or off its step is scored.
 - A competitor's `deduction` line is accepted exactly when it has a name, and just one word after
@@ -229,9 +231,9 @@ These are proved for numbers, panels and competitions of any size.
   the range of the marks that were kept.
 - An item's score is its mean times its multiplier, plus any base value. A total adds up each of the
   competitor's items once. Nothing is lost in the arithmetic, and every fraction is in lowest terms.
-- Each of a competitor's deductions comes off their total once, before it's rounded, and they always
-  lower that unrounded total. They never change an item's score, a subtotal or whether there's a
-  total.
+- Each of a competitor's deductions comes off their total once, before it's rounded. Deductions
+  always lower the unrounded total, and never change an item's score, a subtotal or whether there's
+  a total.
 - A value is rounded at the steps that the rulebook names, in the mode that it names, and nowhere
   else. One rounding never puts a lower value above a higher one.
 - An item has no score exactly when no mark would be left to average. A competitor has a total
@@ -242,14 +244,14 @@ These are proved for numbers, panels and competitions of any size.
 - A segment's score is the total that's worked out for that competitor's breakdown. A rank is one
   more than the number who have a higher total there, or an equal one and a higher tie-break
   subtotal.
-- Everyone in a segment is in the event, nobody is in it twice, and nobody else is.
+- The event lists just those who are in its segments, each once.
 - A sum is exactly that of the competitor's totals. They have a sum and a place exactly when they
   have a total in every segment, up to any cut.
 - After each segment, a place is one more than the number still in the event who have a higher sum,
   or an equal one and a better rank in the last segment where their ranks differ. Among the placed
   who skated the same segments, a higher sum always has a better place.
-- Just those whose places are past a segment's `advance` are cut. Nothing about them changes after
-  that, and no later marks file that lists them is scored.
+- A competitor is cut exactly when their place is past a segment's `advance`. Nothing about them
+  changes after that, and no later marks file that lists them is scored.
 
 **Printing**
 - A number is written with exactly its value, and reads back the same. The preview after a total
@@ -273,11 +275,14 @@ integers stay in range, is checked at run time wherever the compiler can't prove
 
 These are only tested:
 - Splitting the files into lines and words, and filing each line under the right competitor, item or
-  step. So it's only tested that no element's or deduction's line is lost, doubled or given to
-  someone else on the way in, and that every line's entries are counted.
+  step. So it's only tested that no competitor is left out, that no line of marks or deduction is
+  lost, doubled or given to someone else on the way in, and that every line's entries are counted.
 - Gathering the rulebook's lines into one set of rules, accepting every valid file, and reporting a
   mistake with its file and line. What a refusal says is only tested too.
-- Telling whether two names are the same.
+- Telling whether two names are the same, which the proofs about the standings rely on. It has a
+  known bug: a Turkish name in capitals, such as `YILMAZ` for `Yılmaz`, counts as someone else. That
+  person can then be listed twice, lose their place, or be ranked after being cut. See
+  [REVIEWS.md](REVIEWS.md).
 - That a table's cells are printed and lined up, and what an explanation says, including its
   numbers.
 - That each pair of files becomes one segment, in order.
