@@ -69,3 +69,73 @@ These aren't counted as bugs, since the documents name or allow them. Each can c
 5. **Should a cut be made while someone has no total?** With `advance: 1`, Ada's panel is short and
    Bo goes on. Ada may skate the next segment too, so two do, and she takes its first rank though
    she can never be placed. It exits 1, and her row says why.
+
+## 2027-01-06, a second look at the same code
+One more bug in matching names, and none in reading, scoring or ranking. The Turkish bug is still
+there, and the five questions above are still open.
+
+### What was tried
+This review used the release build, and looked where the one above didn't.
+- 29,826 files with one slip each, against a reader newly written from README.md and NOTES.md: a
+  character added, lost, changed or swapped, a line moved, doubled or lost, or the file cut short at
+  any point. Every total, exit code and refused line agreed.
+- 5,000 competitors whose numbers sit at the edges of machine words or share huge factors, since the
+  proofs take the big-number library as given. Every total and place agreed with Python's fractions.
+- Every letter of Unicode 14 in a name, against its capital, small and decomposed forms. By the
+  default rules only `ı` failed, but Greek has a rule of its own. Also right-to-left names.
+- Options in odd places, odd file names, one file given twice, and a full or closed standard error.
+- A rulebook of 5,000 elements, 200,000 elements or 500,000 deductions for one competitor, 10,000
+  different denominators, and 100,000 competitors tied through 5 segments. None took over 6 seconds.
+  2,000 segments of 500 competitors took 33, but no event has so many.
+
+The inputs below use the same `rules` as above.
+
+### Bug: a Greek name in capitals counts as another competitor
+README.md says that names match across files "whatever their case", and NOTES.md that a competitor
+can't be listed twice, "even in different case". Greek leaves its stress accent off a word in
+capitals, so `Παππάς` becomes `ΠΑΠΠΑΣ`, as ICU's Greek upper-casing confirms. Only `ΠΑΠΠΆΣ`, which
+isn't how it's written, matches. Nearly every Greek name has that accent. This does the same harm as
+the Turkish bug, but mending `ı` and `İ` alone would leave it.
+
+**Listed twice, with no warning.** Add `advance: 2`, and run `--standings rules marks` on:
+```
+competitor: Νίκος Παππάς
+element A: 9
+competitor: Νίκος ΠΑΠΠΑΣ
+element A: 9
+competitor: Bo
+element A: 5
+```
+- Right answer: line 3 is refused as listed twice, with exit 2.
+- What it did: he takes two first places, Bo is third and `cut after segment 1`, and it exits 0.
+
+**Across segments.** Run `--standings rules short rules free`. In `short`, `Νίκος Παππάς` has
+`element A: 9` and `Bo` has `element A: 5`. `free` is the same, but spells him `Νίκος ΠΑΠΠΑΣ`.
+- Right answer: Νίκος Παππάς wins with 18.00, Bo is second with 10.00, and it exits 0.
+- What it did: Bo wins, he has two rows and no place, and it exits 1.
+
+### For the owner to decide
+These aren't counted as bugs, since each follows the documents. All exit 0.
+
+6. **Should a Hebrew or Arabic name be kept from turning its row around?** The row is printed in the
+   right order, but a viewer that lays out right-to-left text draws the numbers after the name
+   backward, under the wrong headings. This is how FriBidi lays out `שרה`, shown here as XXX, who
+   scored 9 and then 20. No real terminal was tried.
+   ```
+   Place  Competitor  Score 1  Rank 1  Score 2  Rank 2  Total  Note
+   1      29.00  2       20.00    1       9.00            XXX
+   2      Bo             5.00       2    21.00       1  26.00
+   ```
+   An item with such a name turns its row of a breakdown around too. The scorer can't mend it by
+   typing U+200E after the name, since tables leave that out.
+7. **Should one marks file be allowed as two segments?** Ada has 9 and then 10, and Bo 5 and then
+   20, so Bo wins. `--standings rules short rules short`, a slip for `free`, makes Ada the winner.
+8. **Should a competitor with no element lines get a total?** With `component S: multiplier 1`
+   added, Bo has only `component S: 9`, as if his elements hadn't been typed in yet. He gets 9.00
+   and is placed behind Ada's 10.00, with no note. A missing component costs the total instead.
+9. **Should a rulebook be able to limit a deduction?** `deduction Fall at 2:15`, with its amount
+   forgotten, takes 15 points off for `Fall at 2`. Ada drops from 9.00 to -6.00, behind Bo's 5.00.
+   The breakdown shows the odd line, but the standings don't.
+10. **Should README.md warn against commenting out only a `competitor` line?** If Cy withdraws and
+    his line becomes `# competitor: Cy`, his `element A: 6` goes to Ada above him, whose 5.00 becomes
+    11.00 and beats Bo's 9.00. As in question 1, a component that both have a line for catches it.
