@@ -706,3 +706,54 @@ test "deductions are listed even with no total, before the explanations" with sc
     stderr: "panelscore: 2 competitors have no total\n",
   })
 }
+
+const plain_rules = "drop lowest: 0\ndrop highest: 0\nelement A: multiplier 1\n"
+
+// Each competitor's lines, with one mark for element A.
+fn marked(competitors: [(Str, Int)]) -> Text {
+  competitors.map(((name, mark)) => "competitor: {name}\nelement A: {mark}\n").join("")
+}
+
+test "a Turkish name in capitals is the same competitor in the next segment" with scenarios {
+  short = marked([("Ayşe Yılmaz", 9), ("Bo", 5), ("Can ÇELİK", 7)])
+  free = marked([("Can Çelik", 8), ("Ayşe YILMAZ", 9), ("Bo", 5)])
+  expect_standings([(plain_rules, short), (plain_rules, free)], CommandResult {
+    stdout: """
+      Place  Competitor   Score 1  Rank 1  Score 2  Rank 2  Total  Note
+      1      Ayşe Yılmaz     9.00       1     9.00       1  18.00
+      2      Can ÇELİK       7.00       2     8.00       2  15.00
+      3      Bo              5.00       3     5.00       3  10.00
+
+      """,
+  })
+}
+
+test "a Greek name in capitals is the same competitor, but Léa isn't Lea" with scenarios {
+  short = marked([("Νίκος Παππάς", 9), ("Μάιος", 8), ("Léa", 6), ("Lea", 5)])
+  free = marked([("Lea", 4), ("Léa", 7), ("ΜΑΪΟΣ", 8), ("Νίκος ΠΑΠΠΑΣ", 9)])
+  expect_standings([(plain_rules, short), (plain_rules, free)], CommandResult {
+    stdout: """
+      Place  Competitor    Score 1  Rank 1  Score 2  Rank 2  Total  Note
+      1      Νίκος Παππάς     9.00       1     9.00       1  18.00
+      2      Μάιος            8.00       2     8.00       2  16.00
+      3      Léa              6.00       3     7.00       3  13.00
+      4      Lea              5.00       4     4.00       4   9.00
+
+      """,
+  })
+}
+
+test "a name in capitals can't be listed again, or come back after a cut" with scenarios {
+  (name, capitals) = each(("Ayşe Yılmaz", "Ayşe YILMAZ"), ("Νίκος Παππάς", "Νίκος ΠΑΠΠΑΣ"))
+  expect_standings(
+    [("{plain_rules}advance: 2\n", marked([(name, 9), (capitals, 9), ("Bo", 5)]))],
+    refusal("marks1:3: '{capitals}' is listed twice"),
+  )
+  expect_standings(
+    [
+      ("{plain_rules}advance: 1\n", marked([("Bo", 9), (name, 5)])),
+      (plain_rules, marked([("Bo", 5), (capitals, 20)])),
+    ],
+    refusal("marks2:3: '{capitals}' was cut after segment 1"),
+  )
+}
