@@ -29,6 +29,8 @@
 13. Whoever is cut keeps that place and sum for good, and isn't scored in a later segment.
 14. Each deduction comes off its own competitor's total exactly once.
 15. A deduction never changes an item's score or a subtotal.
+16. Spellings of a name that match by README.md's rule are one competitor everywhere: listed once in
+    a file, given one row, and cut for good.
 
 ## Other rules that a user would notice
 - A panel has too few marks when none would be left after trimming. One remaining mark is its own
@@ -55,6 +57,9 @@
 - Names that differ only in invisible characters, such as a zero-width space, or in how an accent is
   stored, are the same name. An item is printed as the rulebook spells it. Letters from different
   alphabets stay different, even if they look alike.
+- In a competitor's name, a Greek breathing or length mark is ignored like an accent, and an iota
+  subscript counts as an iota, as it's written in capitals. An i with another accent, such as `î`,
+  isn't a plain i.
 - A rulebook can't state the same thing twice, even if the two lines agree.
 - There's no mode called `half-up`, since people disagree about where it takes a negative value.
 - A `#` starts a comment only at the start of a line.

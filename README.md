@@ -118,6 +118,13 @@ two. The rule is that a word with a slash, no sign and a value below 1 can't com
 word that's only digits, with or without a sign. So `7 15/2`, `7 -1/2` and `7.0 1/2` are each two
 marks.
 
+Competitors' names match whatever their case or spacing, within a file, across segments and after a
+cut. A file doesn't give a name's language, so one rule serves for all:
+- `I`, `i`, `İ` and `ı` are one letter, so `Yılmaz` is `YILMAZ`. Its limit is that `Sıla` and `Sila`
+  are one person too.
+- Accents on Greek letters are ignored, including the diaeresis, so `Μάιος` is `ΜΑΪΟΣ`.
+- Other accents count, so `Léa` and `Lea` are two people.
+
 Some slips still get through. A missing or doubled element line can't be noticed, since skaters do
 different elements and may repeat one. A file needn't end with a line break, so a last line that's
 cut short is noticed only if it breaks one of the rules above: `8.2` for `8.25` is off the step, but
@@ -158,7 +165,7 @@ or `-1/3`.
 
 `panelscore --standings RULEBOOK MARKS [RULEBOOK MARKS]...` prints standings instead of breakdowns.
 Each pair of files is a segment, numbered from 1 and scored under its own rulebook. Names match
-across files whatever their case or spacing, and are printed as first spelled. In examples/event:
+across files by [the rule above](#the-files), and are printed as first spelled. In examples/event:
 
 ```
 $ ../../out/panelscore --standings short-rules.txt short-marks.txt free-rules.txt free-marks.txt
@@ -279,10 +286,7 @@ These are only tested:
   lost, doubled or given to someone else on the way in, and that every line's entries are counted.
 - Gathering the rulebook's lines into one set of rules, accepting every valid file, and reporting a
   mistake with its file and line. What a refusal says is only tested too.
-- Telling whether two names are the same, which the proofs about the standings rely on. It has a
-  known bug: a Turkish name in capitals, such as `YILMAZ` for `Yılmaz`, counts as someone else. That
-  person can then be listed twice, lose their place, or be ranked after being cut. See
-  [REVIEWS.md](REVIEWS.md).
+- Telling whether two names are the same, which the proofs about the standings rely on.
 - That a table's cells are printed and lined up, and what an explanation says, including its
   numbers.
 - That each pair of files becomes one segment, in order.

@@ -83,7 +83,7 @@ pub fn parse(text: Str, rules: Rulebook, cuts: Map<NameKey, Int> = Map()) -> Lis
 
     if entry.keyword == "competitor" {
       name = read_name(entry)
-      key = NameKey(name).ignoring_case()
+      key = NameKey(name).for_competitor()
       if not name_keys.add(key) { fail entry.mistake("'{name}' is listed twice") }
       if cuts.get(key) is some(number) {
         fail entry.mistake("'{name}' was cut after segment {number}")

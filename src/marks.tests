@@ -325,3 +325,9 @@ test "an amount has to be above zero" {
   expect refusal_under("", "deduction Fall: {word}")
     == "2: the amount to take off, '{word}', isn't above zero"
 }
+
+test "items' names aren't matched as loosely as competitors' are" {
+  (stated, typed) = each(("Sıla", "Sila"), ("İz", "Iz"), ("Άλμα", "Αλμα"))
+  expect refusal_under("element {stated}: multiplier 1", "element {typed}: 1")
+    == "2: the rulebook has no element '{typed}'"
+}
