@@ -757,3 +757,17 @@ test "a name in capitals can't be listed again, or come back after a cut" with s
     refusal("marks2:3: '{capitals}' was cut after segment 1"),
   )
 }
+
+// Breakdowns and standings have to refuse these marks alike.
+fn expect_refused_marks(marks_text: Str, message: Str) {
+  expect_run(plain_rules, marks_text, refusal("marks:{message}"))
+  expect_standings([(plain_rules, marks_text)], refusal("marks1:{message}"))
+}
+
+test "a line that's joined to a competitor's name isn't scored as part of it" with scenarios {
+  joined = each("deduction Fall: 1", "element A: 3", "competitor: Cy")
+  expect_refused_marks(
+    "competitor: Bo\nelement A: 9\ncompetitor: Ada {joined}\nelement A: 9.5\n",
+    "3: a competitor's name can't contain a colon; is a line break missing in 'Ada {joined}'?",
+  )
+}
