@@ -74,6 +74,11 @@ pub fn parse(text: Str, rules: Rulebook, cuts: Map<NameKey, Int> = Map()) -> Lis
     every competitor in result { not cuts.has(competitor.key) }
   }
 
+  // Every entry has a colon, so no name has swallowed one.
+  claim if succeeds {
+    every competitor in result { not competitor.name.has(':') }
+  }
+
   var competitors = List<Competitor>(), name_keys = Set<NameKey>()
   lines.each_entry(text, entry => {
     invariant every competitor in competitors { competitor.follows_so_far(rules) }

@@ -331,3 +331,29 @@ test "items' names aren't matched as loosely as competitors' are" {
   expect refusal_under("element {stated}: multiplier 1", "element {typed}: 1")
     == "2: the rulebook has no element '{typed}'"
 }
+
+table Line        | typed: Str {
+  competitor      | "competitor: Skater"
+  element         | "element 2A: 1 2 3"
+  no_marks        | "element 2A:"
+  component       | "component Style: 7"
+  deduction       | "deduction Fall: 1"
+  tight_deduction | "deduction Fall:1"
+}
+
+test "wherever a line break is lost between two entries, that line is refused" (drawn: List<Line>) {
+  var typed: List<Text> = ["competitor: Ada"], has_component = false
+  for at, line in drawn {
+    if line == :component and has_component { continue }
+    has_component = line == :component or (has_component and line != :competitor)
+    typed.push(if line == :competitor { "{line.typed} {at}" } else { line.typed })
+  }
+
+  expect refusal(typed.join("\n")) == "no mistake"
+
+  gap = each("", " ", "\t", "\u{feff}")
+  for next in 1..typed.size {
+    damaged = typed[..next].join("\n") + gap + typed[next..].join("\n")
+    expect refusal(damaged).starts_with("{next}: ")
+  }
+}
