@@ -31,6 +31,8 @@
 15. A deduction never changes an item's score or a subtotal.
 16. Spellings of a name that match by README.md's rule are one competitor everywhere: listed once in
     a file, given one row, and cut for good.
+17. An element, deduction or competitor line that's joined to a competitor's name is never scored as
+    part of that name.
 
 ## Other rules that a user would notice
 - A panel has too few marks when none would be left after trimming. One remaining mark is its own

@@ -118,6 +118,9 @@ two. The rule is that a word with a slash, no sign and a value below 1 can't com
 word that's only digits, with or without a sign. So `7 15/2`, `7 -1/2` and `7.0 1/2` are each two
 marks.
 
+A competitor's name can't contain a colon, since that's how a lost line break shows, as in
+`competitor: Ada deduction Fall: 1`.
+
 Competitors' names match whatever their case or spacing, within a file, across segments and after a
 cut. A file doesn't give a name's language, so one rule serves for all:
 - `I`, `i`, `İ` and `ı` are one letter, so `Yılmaz` is `YILMAZ`. Its limit is that `Sıla` and `Sila`

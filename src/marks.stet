@@ -82,6 +82,7 @@ pub fn parse(text: Str, rules: Rulebook, cuts: Map<NameKey, Int> = Map()) -> Lis
   var competitors = List<Competitor>(), name_keys = Set<NameKey>()
   lines.each_entry(text, entry => {
     invariant every competitor in competitors { competitor.follows_so_far(rules) }
+    invariant every competitor in competitors { not competitor.name.has(':') }
     invariant every competitor in competitors {
       name_keys.has(competitor.key) and not cuts.has(competitor.key)
     }
@@ -124,11 +125,19 @@ pub fn parse(text: Str, rules: Rulebook, cuts: Map<NameKey, Int> = Map()) -> Lis
 fn Competitor.has(self, item: Item) -> Bool { @items.any(marked => marked.item == item) }
 
 fn read_name(entry: Entry) -> Text {
+  claim if succeeds { not result.has(':') }
+
   if NameKey(entry.value).text.is_empty() or not entry.name.is_empty() {
     fail entry.mistake("expected 'competitor: NAME'")
   }
 
-  unicode.words(entry.value).join(" ")
+  name = unicode.words(entry.value).join(" ")
+  if name.has(':') {
+    advice = "is a line break missing in '{name}'?"
+    fail entry.mistake("a competitor's name can't contain a colon; {advice}")
+  }
+
+  name
 }
 
 fn read_deduction(entry: Entry) -> Deduction {
