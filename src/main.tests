@@ -771,3 +771,35 @@ test "a line that's joined to a competitor's name isn't scored as part of it" wi
     "3: a competitor's name can't contain a colon; is a line break missing in 'Ada {joined}'?",
   )
 }
+
+test "a time isn't taken for a deduction's amount" with scenarios {
+  expect_refused_marks(
+    "competitor: Ada\nelement A: 9\ndeduction Fall at 2:15{each("", ": 1")}\n{marked([("Bo", 5)])}",
+    "3: a colon between digits looks like a time; write 'deduction NAME: AMOUNT'"
+      + " with a space after its only colon, as in 'deduction Fall at 2m15s: 1'",
+  )
+}
+
+test "any other colon may touch a digit, and an amount is shown exactly" with scenarios {
+  marks_text = """
+    competitor: Ada
+    element A:9
+    deduction Fall 2: 1
+    deduction Fall:1
+    deduction Costume: 0.125
+
+    """
+  expect_run(plain_rules, marks_text, CommandResult {
+    stdout: """
+      Ada
+        Item              Marks (dropped)  Mean  Multiplier  Product  Base  Score
+        A                 9                9.00        1.00     9.00         9.00
+        Element subtotal                                                     9.00
+        Deduction for Fall 2: -1.00
+        Deduction for Fall: -1.00
+        Deduction for Costume: -0.125
+        Total: 6.875
+
+      """,
+  })
+}
