@@ -357,3 +357,31 @@ test "wherever a line break is lost between two entries, that line is refused" (
     expect refusal(damaged).starts_with("{next}: ")
   }
 }
+
+type Minute = Int where 0 <= it <= 99
+type Second = Int where 0 <= it <= 59
+
+test "no part of a time is ever taken off as points" (minute: Minute, second: Second) {
+  lead = each("", "Fall at ", "Fall@", "Fall at 1:")
+  ending = each("", ".5", " 1", ": 1", ":30")
+  expect read_under("", "deduction {lead}{minute}:{second.zero_pad(2)}{ending}") fails Mistake {
+    line_number: 2,
+    ..,
+  }
+}
+
+test "a deduction is read as it's written, unless digits touch its colon on both sides" {
+  (name, ends_in_digit) =
+    each(("Fall", false), ("2nd fall", false), ("Fall ٢", false), ("Fall 0", true), ("Fall9", true))
+  (word, amount, starts_with_digit) =
+    each(("0.5", ratio(1, 2), true), ("9", ratio(9, 1), true), ("+1/3", ratio(1, 3), false))
+  colon = each(":", ": ", " :", " : ", ":\t", "\u{a0}:")
+  line = "deduction {name}{colon}{word}"
+  if ends_in_digit and colon == ":" and starts_with_digit {
+    expect read_under("", line) fails Mistake { line_number: 2, .. }
+  } else {
+    expect read_under("", line).deductions == [Deduction { name, amount }]
+  }
+}
+
+expect refusal_under("element Spin4:multiplier 1", "element Spin4:15") == "no mistake"
