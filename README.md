@@ -146,7 +146,10 @@ deduction Time violation: 0.5
 - The name is written like an item's, but needs no rulebook entry. It may be repeated, and each line
   counts.
 - The amount is one number above zero, with nothing after it. It isn't a mark, so `judges`, `range`
-  and `drop` don't apply to it.
+  and `drop` don't apply to it. An amount that's merely too large, such as `15` for `1.5`, isn't
+  noticed.
+- The colon can't have a digit from 0 to 9 directly on both sides, since `deduction Fall at 2:15`
+  could be a time with no amount. `deduction Fall 2: 1` and `deduction Fall:1` are valid.
 
 The total is both subtotals less the deductions, and any `round total` comes after that. It may be
 below zero, and it's the total that the standings use. A deduction changes no item's score and no
@@ -232,8 +235,9 @@ are listed after them.
   right name, so that `floor` rounds down and not up, is only tested.
 - Every competitor gets each of the rulebook's components exactly once, and every item gets the
   rulebook's own multiplier and base value. No mark that's out of range or off its step is scored.
-- A competitor's `deduction` line is accepted exactly when it has a name, and just one word after
-  the colon, which is a number above zero. It gives that name and that amount.
+- A competitor's `deduction` line is accepted exactly when it has a name, its colon wasn't found
+  between digits, and there's just one word after the colon, which is a number above zero. It gives
+  that name and that amount.
 
 **Scoring,** for the rules and marks that were read
 - Exactly the stated numbers of marks are dropped, even when judges tie, and they're the lowest and
@@ -287,6 +291,7 @@ These are only tested:
 - Splitting the files into lines and words, and filing each line under the right competitor, item or
   step. So it's only tested that no competitor is left out, that no line of marks or deduction is
   lost, doubled or given to someone else on the way in, and that every line's entries are counted.
+- Finding that a colon is between digits.
 - Gathering the rulebook's lines into one set of rules, accepting every valid file, and reporting a
   mistake with its file and line. What a refusal says is only tested too.
 - Telling whether two names are the same, which the proofs about the standings rely on.

@@ -143,12 +143,21 @@ fn read_name(entry: Entry) -> Text {
 fn read_deduction(entry: Entry) -> Deduction {
   spec words = unicode.words(entry.value)
   spec has_amount = words.size == 1 and meaning(words[0]) is some(number) and number.top > 0
-  claim succeeds == (has_amount and not NameKey(entry.name).text.is_empty())
+  spec has_name = not NameKey(entry.name).text.is_empty()
+  claim succeeds == (has_name and has_amount and not entry.has_colon_between_digits)
   claim if succeeds {
     result.name == entry.name and spells(words[0], result.amount)
   }
 
   if NameKey(entry.name).text.is_empty() { fail entry.mistake("this deduction has no name") }
+  if entry.has_colon_between_digits {
+    // This doesn't suggest the same line with a space, since that would take off the seconds.
+    fail entry.mistake(
+      "a colon between digits looks like a time; write 'deduction NAME: AMOUNT'"
+        + " with a space after its only colon, as in 'deduction Fall at 2m15s: 1'"
+    )
+  }
+
   [word] = unicode.words(entry.value)
     else fail entry.mistake("a deduction needs one amount, with nothing after it")
   amount = Amount.of(entry.read_number(word))
