@@ -803,3 +803,17 @@ test "any other colon may touch a digit, and an amount is shown exactly" with sc
       """,
   })
 }
+
+fn named_twice(marks_file: Str) -> CommandResult {
+  refusal("the marks file '{marks_file}' is named for two segments (see --help)")
+}
+
+test "one marks file isn't counted as two segments" with scenarios {
+  scenarios.run(main, autostart: false, () => {
+    for name in ["rules", "final"] { scenarios.write_file(name, plain_rules) }
+    scenarios.write_file("short", marked([("Ada", 9), ("Bo", 5)]))
+    scenarios.write_file("free", marked([("Ada", 10), ("Bo", 20)]))
+    later = each("rules short", "rules free final short")
+    expect run_command("--standings rules short {later}") == named_twice("short")
+  })
+}
