@@ -104,8 +104,17 @@ fn print_breakdowns(competitors: [Competitor], rules: Rulebook) -> Int {
   unscored
 }
 
+// Whether every segment's marks file has a name of its own.
+spec fn has_separate_marks(files: [cli.File]) -> Bool {
+  every later in 0..files.size / 2 {
+    every earlier in 0..later { files[2 * earlier + 1].text() != files[2 * later + 1].text() }
+  }
+}
+
 // The files are a rulebook and then marks, for each segment in turn.
 fn load_event(files: [cli.File]) -> Event {
+  proved require has_separate_marks(files)
+
   // Each segment's marks are scored under the rulebook that was read just before them.
   claim before Event.add_segment(_, competitors, rules) {
     last rulebook.parse returned stated

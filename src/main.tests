@@ -817,3 +817,36 @@ test "one marks file isn't counted as two segments" with scenarios {
     expect run_command("--standings rules short {later}") == named_twice("short")
   })
 }
+
+type FileName = a | b | c | d
+type Pairs = List<(FileName, FileName)> where 1 <= it.size <= 5
+
+// None of the files exists, so a run that reads one says so.
+test "a command is refused before any file is read, exactly when it repeats a marks file" (
+  pairs: Pairs,
+) with scenarios {
+  operands = pairs.map(((rulebook_file, marks_file)) => "{rulebook_file.name} {marks_file.name}")
+  repeated = FileName.all.filter(name => pairs.count(pair => pair.1 == name) > 1)
+  scenarios.run(main, autostart: false, () => {
+    outcome = run_command("--standings {operands.join(" ")}")
+    if repeated.is_empty() {
+      expect outcome == refusal("{pairs[0].0.name}: no such file or folder")
+    } else {
+      expect repeated.any(name => outcome == named_twice(name.name))
+    }
+  })
+}
+
+test "only names that are typed alike are the same marks file" with scenarios {
+  scenarios.run(main, autostart: false, files: [("rules", plain_rules)], () => {
+    for name in ["short", "Short"] { scenarios.write_file(name, marked([("Ada", 9)])) }
+    expect run_command("--standings rules short rules {each("./short", "Short")}")
+      == CommandResult {
+        stdout: """
+          Place  Competitor  Score 1  Rank 1  Score 2  Rank 2  Total  Note
+          1      Ada            9.00       1     9.00       1  18.00
+
+          """,
+      }
+  })
+}
