@@ -212,6 +212,10 @@ these that applies:
 2. `not in segment N` or `no total in segment N`, for the earliest such segment.
 3. `tie-break`, if someone else who wasn't cut has the same sum and a different place.
 
+Segments may share a rulebook, but a marks file that's named for two of them is refused as a mistake
+in the command line, before any file is read. Only names that are typed exactly alike count, so a
+copy, or another path to the same file, isn't noticed.
+
 It exits with 0 if everyone has a place, and 1 if someone has none. The other exit codes are as for
 breakdowns.
 

@@ -111,6 +111,24 @@ spec fn has_separate_marks(files: [cli.File]) -> Bool {
   }
 }
 
+fn refuse_repeated_marks(files: [cli.File]) {
+  claim succeeds == has_separate_marks(files)
+
+  var seen = Set<Text>()
+  for segment in 0..files.size / 2 {
+    invariant has_separate_marks(files[..2 * segment])
+    invariant every earlier in 0..segment { seen.has(files[2 * earlier + 1].text()) }
+    invariant every name in seen {
+      any earlier in 0..segment { files[2 * earlier + 1].text() == name }
+    }
+
+    name = files[2 * segment + 1].text()
+    if not seen.add(name) {
+      fail BadInput { message: "the marks file '{name}' is named for two segments (see --help)" }
+    }
+  }
+}
+
 // The files are a rulebook and then marks, for each segment in turn.
 fn load_event(files: [cli.File]) -> Event {
   proved require has_separate_marks(files)
@@ -146,8 +164,9 @@ fn print_standings(contest: Event) -> Int {
 
 // Returns how many competitors got no place, or without `--standings`, no total.
 fn print_results(options: Options) -> Int {
-  if options.standings { return print_standings(load_event(options.files)) }
-  print_scores(options.files[0], options.files[1])
+  if not options.standings { return print_scores(options.files[0], options.files[1]) }
+  refuse_repeated_marks(options.files)
+  print_standings(load_event(options.files))
 }
 
 fn complain(exit_code: u8, message: Str) -> u8 {

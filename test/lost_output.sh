@@ -4,12 +4,13 @@ set -eu
 
 printf 'drop lowest: 0\ndrop highest: 0\ncomponent Style: multiplier 1\n' > rules
 awk 'BEGIN { for (i = 0; i < 25000; i++) print "competitor: Skater " i "\ncomponent Style: 7" }' > many
+cp many more
 head -n 2 many > one
 head -n 1 many > unscored
 
 # A reader that stops early ends the program quietly, as it does any other command.
 # The runtime can grow a pipe to 1 MiB, so each of these prints more than that.
-for arguments in "rules many" "--standings rules many rules many"; do
+for arguments in "rules many" "--standings rules many rules more"; do
   { "$PROGRAM" $arguments 2> err || echo $? > code; } | head -n 1 > /dev/null
   test "$(cat code)" = 141
   test ! -s err

@@ -165,8 +165,12 @@ def check_large(competitor_count, segment_count):
     rules = ["drop lowest: 0", "drop highest: 0", "component Style: multiplier 1", "tie-break: component"]
     write("rules", rules + [f"advance: {competitor_count}"])
     write("last", rules + [f"advance: {competitor_count // 2}"])
-    write("marks", (f"competitor: {index}\ncomponent Style: -{index // 2}/7" for index in range(competitor_count)))
-    outcome = run("--standings", *["rules", "marks"] * (segment_count - 1), "last", "marks")
+    marks = [f"competitor: {index}\ncomponent Style: -{index // 2}/7" for index in range(competitor_count)]
+    files = []
+    for number in range(1, segment_count + 1):
+        files += ["rules" if number < segment_count else "last", f"marks{number}"]
+        write(files[-1], marks)
+    outcome = run("--standings", *files)
     lines = outcome.stdout.splitlines()[1:]
     assert outcome.returncode == 0 and len(lines) == competitor_count, outcome.stderr
     for index, line in enumerate(lines):
