@@ -70,6 +70,10 @@ def is_mixed_number(first, second):
     return bool(re.fullmatch(r"[+-]?\d+", first) and re.fullmatch(r"\d+/\d+", second)) and Fraction(second) < 1
 
 
+def looks_like_time(deduction):
+    return bool(re.search(r"[0-9]:[0-9]", deduction))
+
+
 def typed(marks):
     """Returns the words for these marks, with a plus sign wherever two could be taken for one."""
     return [f"+{mark}" if is_mixed_number(before, mark) else mark for before, mark in zip([""] + marks, marks)]
@@ -127,16 +131,19 @@ class Competition:
             self.routines.append(list(zip(names, panels)))
         self.judges = None
         self.ranges = {}  # (low, high, step) for each kind
-        self.deductions = [[] for _ in self.routines]  # (items above it, name, amount), in file order
+        self.deductions = [[] for _ in self.routines]  # (items above it, name, colon, amount), in file order
 
     def add_deductions(self, rng, draw, counts, has_slip):
-        """A slip is an amount that may be zero or below."""
+        """A slip is an amount that may be zero or below, or a colon that may be between digits."""
         for routine, deductions in zip(self.routines, self.deductions):
             for position in sorted(rng.randint(0, len(routine)) for _ in range(rng.choice(counts))):
                 amount = draw(rng)
                 while Fraction(amount) <= 0 and not (has_slip and rng.random() < 0.1):
                     amount = draw(rng)
-                deductions.append((position, rng.choice(["Fall", "Time violation", "Jump"]), amount))
+                name, colon = rng.choice(["Fall", "Time violation", "Jump", "Fall at 2"]), rng.choice([": ", ":"])
+                if looks_like_time(name + colon + amount) and not has_slip:
+                    colon = ": "
+                deductions.append((position, name, colon, amount))
 
     def add_checks(self, rng):
         """States a panel's size and ranges that all of the marks fit, with dashes for absent judges."""
@@ -180,8 +187,9 @@ class Competition:
                 (" ".join([f"{self.rules[name][0]} {name}:", *typed(marks)]), self.allows(name, marks))
                 for name, marks in routine
             ]
-            for position, name, amount in reversed(deductions):
-                lines.insert(position, (f"deduction {name}: {amount}", Fraction(amount) > 0))
+            for position, name, colon, amount in reversed(deductions):
+                line = f"deduction {name}{colon}{amount}"
+                lines.insert(position, (line, Fraction(amount) > 0 and not looks_like_time(line)))
             yield from lines
 
     def first_refused_line(self):
@@ -248,10 +256,10 @@ class Competition:
                     rows[-1] += ["no", "score"]
                 else:
                     subtotals.append(self.settle(f"{kind} subtotal", sum(scores), rows[-1]))
-        rows += [f"Deduction for {name}: {written(-Fraction(amount))}".split() for _, name, amount in deductions]
+        rows += [f"Deduction for {name}: {written(-Fraction(amount))}".split() for _, name, _, amount in deductions]
         if explanations:
             return rows + explanations + [["Total:", "no", "score"]]
-        exact = sum(subtotals) - sum(Fraction(amount) for _, _, amount in deductions)
+        exact = sum(subtotals) - sum(Fraction(amount) for *_, amount in deductions)
         total = self.settle("total", exact, [])
         origin = "" if total == exact else f", rounded from {written(exact)}"
         return rows + [f"Total: {written(total)}{preview(total)}{origin}".split()]

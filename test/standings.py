@@ -16,13 +16,28 @@ Cut = namedtuple("Cut", "segment place sum")
 # With the first set, ties are everywhere. The second has sums that are less than a hundredth apart.
 MARK_SETS = [["0", "1"], ["-1", "0", "1/3", "0.333", "0.334", "0.005", "1"]]
 
+# Each spelling of a name stands for the first in its row. Some rows differ only by an accent.
+SPELLINGS = [
+    ["Ayşe Yılmaz", "Ayşe YILMAZ", "AYŞE Yilmaz"],
+    ["Ayse Yılmaz", "AYSE YILMAZ"],
+    ["Can Çelik", "Can ÇELİK", "CAN ÇELIK"],
+    ["Νίκος Παππάς", "Νίκος ΠΑΠΠΑΣ", "ΝΙΚΟΣ ΠΑΠΠΑΣ"],
+    ["Μάιος", "ΜΑΪΟΣ", "μαιος"],
+    ["Léa", "LÉA", "léa"],
+    ["Lea", "LEA", "lea"],
+    ["skater 1", "SKATER 1", "Skater 1"],
+    ["skater 2", "SKATER 2", "Skater 2"],
+]
+SPELLINGS_OF = {row[0]: row for row in SPELLINGS}
+NAME_OF = {spelling: row[0] for row in SPELLINGS for spelling in row}
+
 
 def run(*arguments):
-    return subprocess.run([os.environ["PROGRAM"], *arguments], capture_output=True, text=True)
+    return subprocess.run([os.environ["PROGRAM"], *arguments], capture_output=True, encoding="utf-8")
 
 
 def write(path, lines):
-    with open(path, "w") as file:
+    with open(path, "w", encoding="utf-8") as file:
         file.writelines(f"{line}\n" for line in lines)
 
 
@@ -37,7 +52,7 @@ def read_cards(files, tie_break):
     for block in run(*files).stdout.split("\n\n"):
         text = re.search(r"Total: (no score|[-\d./]+)", block)[1]
         found = tie_break and re.search(rf"{tie_break.title()} subtotal.* (\S+)\n", block)
-        name = block.splitlines()[0].lower()
+        name = NAME_OF[block.splitlines()[0]]
         cards[name] = None if text == "no score" else Card(text, Fraction(text), Fraction(found[1] if found else 0))
     return cards
 
@@ -56,7 +71,7 @@ class Event:
         rules += [f"tie-break: {tie_break}"] * bool(tie_break) + [f"advance: {advance}"] * bool(advance)
         marks, routines = rng.choice(MARK_SETS), []
         for name in names:
-            spelling = rng.choice([name, name.upper(), name.title()])
+            spelling = rng.choice(SPELLINGS_OF[name])
             self.spellings.setdefault(name, spelling)
             items = ["element Jump"] * rng.randrange(3) + ["component Style"] * (rng.random() < 0.95)
             routines.append([f"competitor: {spelling}"] + [f"{item}: {rng.choice(marks)}" for item in items])
@@ -133,7 +148,7 @@ def check_fairness(rows):
 def check(seed, has_deductions=False):
     rng, event, routines = random.Random(seed), Event(has_deductions), []
     for _ in range(rng.randint(1, 4)):
-        names = [name for name in (f"skater {index}" for index in range(9)) if name not in event.cuts]
+        names = [name for name in SPELLINGS_OF if name not in event.cuts]
         names = [name for name in names if rng.random() < 0.93] or names
         routines.append(event.add_segment(rng, rng.sample(names, len(names))))
 
@@ -150,13 +165,14 @@ def check(seed, has_deductions=False):
     for path, listed in zip(event.files[1::2], routines):
         write(path, sum(rng.sample(listed, len(listed)), []))
     again = read_rows(run("--standings", *event.files).stdout)
-    by_name = [{row[1].lower(): row[:1] + row[2:] for row in table} for table in [rows, again]]
+    by_name = [{NAME_OF[row[1]]: row[:1] + row[2:] for row in table} for table in [rows, again]]
     assert by_name[0] == by_name[1], seed
 
     for name, cut in list(event.cuts.items())[:1]:
-        write("late", ["competitor: Someone Else", f"competitor: {name}"])
+        spelling = rng.choice(SPELLINGS_OF[name])
+        write("late", ["competitor: Someone Else", f"competitor: {spelling}"])
         refused = run("--standings", *event.files, "rules0", "late")
-        message = f"panelscore: late:2: '{name}' was cut after segment {cut.segment}\n"
+        message = f"panelscore: late:2: '{spelling}' was cut after segment {cut.segment}\n"
         assert (refused.returncode, refused.stdout, refused.stderr) == (2, "", message), seed
 
 
