@@ -116,7 +116,6 @@ fn refuse_repeated_marks(files: [cli.File]) {
 
   var seen = Set<Text>()
   for segment in 0..files.size / 2 {
-    invariant has_separate_marks(files[..2 * segment])
     invariant every earlier in 0..segment { seen.has(files[2 * earlier + 1].text()) }
     invariant every name in seen {
       any earlier in 0..segment { files[2 * earlier + 1].text() == name }

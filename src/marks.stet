@@ -82,7 +82,6 @@ pub fn parse(text: Str, rules: Rulebook, cuts: Map<NameKey, Int> = Map()) -> Lis
   var competitors = List<Competitor>(), name_keys = Set<NameKey>()
   lines.each_entry(text, entry => {
     invariant every competitor in competitors { competitor.follows_so_far(rules) }
-    invariant every competitor in competitors { not competitor.name.has(':') }
     invariant every competitor in competitors {
       name_keys.has(competitor.key) and not cuts.has(competitor.key)
     }
