@@ -1,10 +1,7 @@
 # Notes
 
 ## Open questions about the spec
-- Should a deduction that isn't a whole number of hundredths, such as `0.125` or `1/3`, be allowed?
-  An amount may be any number above zero, and is to be shown with two decimal places, but these
-  can't be without breaking rules 3 and 6. For now they're taken off and shown exactly, as `-0.125`
-  and `-1/3`, so that the breakdown still adds up.
+None.
 
 ## Rules that must always hold
 1. Exactly the stated number of highest and lowest marks are dropped, even when judges tie, and
@@ -54,6 +51,8 @@
 - A deduction's name is printed as its own line spells it, with one space between its words. It
   can't contain a colon or be wholly invisible. It may be an item's name, and has nothing to do with
   that item.
+- Anything between a deduction's colon and a digit, even an invisible character, keeps the two from
+  being refused as a time. Only `:` is a colon, there and in a competitor's name.
 - A competitor can't be listed twice, even in different case or spacing. An item's name has to match
   the rulebook's in case, and can't contain a colon.
 - Names that differ only in invisible characters, such as a zero-width space, or in how an accent is
@@ -83,4 +82,5 @@
   even after the last segment.
 - A competitor with no place isn't cut, so they may skate every later segment. Their ranks there
   push others' ranks down, but never change anyone's place.
+- If several marks files are each named twice, the refusal names the one that's repeated first.
 - Every marks file needs a competitor, so a segment that nobody has skated yet can't be given.

@@ -239,6 +239,7 @@ are listed after them.
   right name, so that `floor` rounds down and not up, is only tested.
 - Every competitor gets each of the rulebook's components exactly once, and every item gets the
   rulebook's own multiplier and base value. No mark that's out of range or off its step is scored.
+- No competitor who's scored has a colon in their name.
 - A competitor's `deduction` line is accepted exactly when it has a name, its colon wasn't found
   between digits, and there's just one word after the colon, which is a number above zero. It gives
   that name and that amount.
@@ -259,6 +260,8 @@ are listed after them.
   of the rulebook's components.
 
 **Standings,** for the rules and marks that were read
+- No event is loaded from a command line that has the same name for two segments' marks files, and
+  no other is refused for that reason.
 - A segment's score is the total that's worked out for that competitor's breakdown. A rank is one
   more than the number who have a higher total there, or an equal one and a higher tie-break
   subtotal.
@@ -301,7 +304,8 @@ These are only tested:
 - Telling whether two names are the same, which the proofs about the standings rely on.
 - That a table's cells are printed and lined up, and what an explanation says, including its
   numbers.
-- That each pair of files becomes one segment, in order.
+- That each pair of files becomes one segment, in order, and that a repeated marks file is refused
+  before any file is read.
 - The standings' headings and notes, and the order of rows that are level or unplaced.
 - That reordering the competitors in the files changes no place, and that nobody who went on is
   placed behind someone who was cut.
@@ -314,6 +318,7 @@ random competitions and very large ones. Its numbers include long decimals, ones
 from a tie or an exact half, and ones with thousands of digits. It also makes slips in the marks
 and the deductions, and checks which of them are refused, and at which line.
 
-test/standings.py does the same for the standings, on random events that are full of ties, cuts and
-withdrawals. It takes its totals from the breakdowns, and runs each event again with the competitors
-shuffled. It also runs events with 20,000 competitors and with 500 segments.
+test/standings.py does the same for the standings, on random events that are full of ties, cuts,
+withdrawals and names in capitals. It takes its totals from the breakdowns, and runs each event
+again with the competitors shuffled. It also runs events with 20,000 competitors and with 500
+segments.

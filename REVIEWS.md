@@ -1,5 +1,9 @@
 # Reviews
 
+Both bugs below are fixed, and the owner has answered all ten questions. A colon in a name (3), one
+marks file for two segments (7) and a time in place of an amount (9) are now refused. On the others,
+the behavior that's described stands.
+
 ## 2027-01-06, after deductions were added
 One bug, in matching names. No score, rank, place or cut was wrong for the competitors as read.
 
