@@ -118,15 +118,26 @@ two. The rule is that a word with a slash, no sign and a value below 1 can't com
 word that's only digits, with or without a sign. So `7 15/2`, `7 -1/2` and `7.0 1/2` are each two
 marks.
 
-A competitor's name can't contain a colon, since that's how a lost line break shows, as in
-`competitor: Ada deduction Fall: 1`.
+### Names
 
-Competitors' names match whatever their case or spacing, within a file, across segments and after a
-cut. A file doesn't give a name's language, so one rule serves for all:
+Two spellings are the same name if they differ only in their spacing, in invisible characters such
+as a zero-width space, or in how an accent is stored. Letters from different alphabets stay
+different, even if they look alike. An item's name has to match the rulebook's in every other way,
+including case.
+
+Competitors' names also match whatever their case, within a file, across segments and after a cut.
+Nobody can be listed twice in one file. A file doesn't give a name's language, so one rule serves
+for all:
 - `I`, `i`, `İ` and `ı` are one letter, so `Yılmaz` is `YILMAZ`. Its limit is that `Sıla` and `Sila`
   are one person too.
-- Accents on Greek letters are ignored, including the diaeresis, so `Μάιος` is `ΜΑΪΟΣ`.
-- Other accents count, so `Léa` and `Lea` are two people.
+- Accents on Greek letters are ignored, including the diaeresis and the breathing and length marks,
+  so `Μάιος` is `ΜΑΪΟΣ`. An iota subscript counts as an iota, as it's written in capitals.
+- Other accents count, so `Léa` and `Lea` are two people, and `î` isn't a plain i.
+
+No name can be wholly invisible, or contain a colon. In a competitor's name, a colon is how a lost
+line break shows, as in `competitor: Ada deduction Fall: 1`.
+
+### Slips that get through
 
 Some slips still get through. A missing or doubled element line can't be noticed, since skaters do
 different elements and may repeat one. A file needn't end with a line break, so a last line that's
@@ -144,7 +155,7 @@ deduction Time violation: 0.5
 ```
 
 - The name is written like an item's, but needs no rulebook entry. It may be repeated, and each line
-  counts.
+  counts. If an item has the same name, the deduction has nothing to do with that item.
 - The amount is one number above zero, with nothing after it. It isn't a mark, so `judges`, `range`
   and `drop` don't apply to it. An amount that's merely too large, such as `15` for `1.5`, isn't
   noticed.
