@@ -128,21 +128,13 @@ including case.
 Competitors' names also match whatever their case, within a file, across segments and after a cut.
 Nobody can be listed twice in one file. A file doesn't give a name's language, so one rule serves
 for all:
-- `I`, `i`, `İ` and `ı` are one letter, so `Yılmaz` is `YILMAZ`. Its limit is that `Sıla` and `Sila`
-  are one person too.
+- `I`, `i`, `İ` and `ı` are one letter, so `Yılmaz` is `YILMAZ`.
 - Accents on Greek letters are ignored, including the diaeresis and the breathing and length marks,
   so `Μάιος` is `ΜΑΪΟΣ`. An iota subscript counts as an iota, as it's written in capitals.
 - Other accents count, so `Léa` and `Lea` are two people, and `î` isn't a plain i.
 
 No name can be wholly invisible, or contain a colon. In a competitor's name, a colon is how a lost
 line break shows, as in `competitor: Ada deduction Fall: 1`.
-
-### Slips that get through
-
-Some slips still get through. A missing or doubled element line can't be noticed, since skaters do
-different elements and may repeat one. A file needn't end with a line break, so a last line that's
-cut short is noticed only if it breaks one of the rules above: `8.2` for `8.25` is off the step, but
-`1` for `10` is scored.
 
 ### Deductions
 
@@ -157,8 +149,7 @@ deduction Time violation: 0.5
 - The name is written like an item's, but needs no rulebook entry. It may be repeated, and each line
   counts. If an item has the same name, the deduction has nothing to do with that item.
 - The amount is one number above zero, with nothing after it. It isn't a mark, so `judges`, `range`
-  and `drop` don't apply to it. An amount that's merely too large, such as `15` for `1.5`, isn't
-  noticed.
+  and `drop` don't apply to it.
 - The colon can't have a digit from 0 to 9 directly on both sides, since `deduction Fall at 2:15`
   could be a time with no amount. `deduction Fall 2: 1` and `deduction Fall:1` are valid.
 
@@ -224,11 +215,37 @@ these that applies:
 3. `tie-break`, if someone else who wasn't cut has the same sum and a different place.
 
 Segments may share a rulebook, but a marks file that's named for two of them is refused as a mistake
-in the command line, before any file is read. Only names that are typed exactly alike count, so a
-copy, or another path to the same file, isn't noticed.
+in the command line, before any file is read.
 
 It exits with 0 if everyone has a place, and 1 if someone has none. The other exit codes are as for
 breakdowns.
+
+## Limits, and slips that get through
+
+The program doesn't refuse any of these, so check for them yourself.
+
+**Lines that are missing or doubled**
+- Commenting out only a `competitor` line gives that person's lines to the one above. That's noticed
+  only if both have a line for the same component, so comment out all of the person's lines.
+- A missing or doubled element line isn't noticed, since skaters do different elements and may
+  repeat one. Nor is a missing or doubled deduction.
+- Someone with components and no elements gets a total.
+- A file needn't end with a line break, so a last line that's cut short is noticed only if it breaks
+  a rule: `8.2` for `8.25` may be off the step, but `1` for `10` is scored.
+- If a file ends in a comment with no line break, and another file is joined to it, that file's
+  first line becomes part of the comment.
+
+**Amounts and files**
+- A deduction that's merely too large, such as `15` for `1.5`, is taken off.
+- A marks file counts as named twice only if its name is typed exactly alike, so a copy, or another
+  path to the same file, is scored as another segment.
+
+**Names**
+- `O'Neil` and `O’Neil` are two people, since their apostrophes differ. So are `Ada` and `Аda`, whose
+  first letter is Cyrillic.
+- `Sıla` and `Sila` are one person.
+- A viewer may draw the row of a Hebrew or Arabic name backward, with its numbers under the wrong
+  headings, though the row is printed in the right order. That goes for an item's name too.
 
 ## What's proved, and what isn't
 
