@@ -1,32 +1,13 @@
 // These tests run the real main on a simulated machine.
 import server/scenarios { CommandResult, run_command }
-
-const rules = "drop lowest: 1\ndrop highest: 1\ncomponent Style: multiplier 2\n"
-
-fn expect_run(rulebook_bytes: [u8], marks_bytes: [u8], expected: CommandResult) {
-  scenarios.run(
-    main,
-    autostart: false,
-    files: [("rules", rulebook_bytes), ("marks", marks_bytes)],
-    () => { expect run_command("rules marks") == expected },
-  )
+import ./end_to_end/runs { expect_refused_marks, expect_run, expect_standings, refusal }
+import ./end_to_end/samples {
+  ada_breakdown, checked_rules, double_skills_rules, one_component_rules, one_element_rules,
+  realistic_rules, skater, trimmed_rules, untrimmed_rules,
 }
-
-fn refusal(message: Str) -> CommandResult {
-  CommandResult { exit_code: 2, stderr: "panelscore: {message}\n" }
-}
-
-const ada_breakdown = """
-  Ada
-    Item                Marks (dropped)  Mean  Multiplier  Product  Base  Score
-    Style               (7) 8 (9)        8.00        2.00    16.00        16.00
-    Component subtotal                                                    16.00
-    Total: 16.00
-
-  """
 
 test "a competitor is scored" with scenarios {
-  expect_run(rules, "competitor: Ada\ncomponent Style: 9 7 8", CommandResult {
+  expect_run(one_component_rules, "competitor: Ada\ncomponent Style: 9 7 8", CommandResult {
     stdout: ada_breakdown,
   })
 }
@@ -42,7 +23,7 @@ test "one competitor's short panel doesn't hold up the next" with scenarios {
 
     """
   expect_run(
-    rules,
+    one_component_rules,
     "competitor: Bo\ncomponent Style: 9\ncompetitor: Ada\ncomponent Style: 9 7 8",
     CommandResult {
       exit_code: 1,
@@ -54,7 +35,7 @@ test "one competitor's short panel doesn't hold up the next" with scenarios {
 
 test "a mistake in the marks is located, and no scores are printed" with scenarios {
   expect_run(
-    rules,
+    one_component_rules,
     "competitor: Ada\ncomponent Style: 9 7 8\ncompetitor: Bo\ncomponent Style: 9 7 8,5",
     refusal("marks:4: '8,5' isn't a number such as 3, -0.25 or 2/3"),
   )
@@ -92,11 +73,11 @@ test "a bad line is reported with its file and line, wherever it is" with scenar
 }
 
 test "a file has to be UTF-8" with scenarios {
-  expect_run(rules, [0xff], refusal("marks: it isn't UTF-8 text"))
+  expect_run(one_component_rules, [0xff], refusal("marks: it isn't UTF-8 text"))
 }
 
 test "a missing file or operand is refused" with scenarios {
-  scenarios.run(main, autostart: false, files: [("rules", rules)], () => {
+  scenarios.run(main, autostart: false, files: [("rules", one_component_rules)], () => {
     expect run_command("rules marks") == refusal("marks: no such file or folder")
     expect run_command("rules").exit_code == 2
   })
@@ -125,8 +106,11 @@ test "a damaged file is scored or refused, and never crashes the program" (
   new_byte: u8?,
 ) with scenarios {
   checks = each("", "judges: 3\nrange element: -1 to 2 step 1/2\nrange component: 0 to 10\n")
-  var rulebook_bytes =
-    concat([checks, rules, "element 2A: multiplier 1/3 base 3.30\nround total: floor"])
+  var rulebook_bytes = concat([
+    checks,
+    one_component_rules,
+    "element 2A: multiplier 1/3 base 3.30\nround total: floor",
+  ])
   var marks_bytes = copy "competitor: Zoë\nelement 2A: -1 +2 +1/2\ncomponent Style: 7.5 8 9".bytes
   marks_bytes.extend(each("", "\ndeduction Fall: 1/2"))
   edit damaged = if damages_rulebook { rulebook_bytes } else { marks_bytes }
@@ -151,14 +135,16 @@ test "a damaged file is scored or refused, and never crashes the program" (
 // Some Windows programs begin each file with a byte-order mark.
 test "files of marks can be joined end to end" with scenarios {
   bo = "\u{feff}{each("", "# Group 2\n")}competitor: Bo\ncomponent Style: 9 7 8\n"
-  expect_run(rules, "\u{feff}competitor: Ada\ncomponent Style: 9 7 8\n{bo}", CommandResult {
-    stdout: "{ada_breakdown}\n{ada_breakdown.replace("Ada", "Bo")}",
-  })
+  expect_run(
+    one_component_rules,
+    "\u{feff}competitor: Ada\ncomponent Style: 9 7 8\n{bo}",
+    CommandResult { stdout: "{ada_breakdown}\n{ada_breakdown.replace("Ada", "Bo")}" },
+  )
 }
 
 test "a refusal names the invisible character that caused it" with scenarios {
   expect_run(
-    rules,
+    one_component_rules,
     "competitor: Ada\ncomponent Style: 9 7 8\u{200b}",
     refusal(
       "marks:2: '8\u{200b}' isn't a number such as 3, -0.25 or 2/3"
@@ -169,7 +155,7 @@ test "a refusal names the invisible character that caused it" with scenarios {
 
 test "an invisible character changes no score, or is named in the refusal" with scenarios {
   (hidden, code) = each(("\u{feff}", "FEFF"), ("\u{ad}", "00AD"), ("\u{e0100}", "E0100"))
-  var rulebook_text = "{rules}round total: floor"
+  var rulebook_text = "{one_component_rules}round total: floor"
   var marks_text = " # Group 1\n\ncompetitor : Ada\ncomponent Style: 9 7 8.0"
   edit damaged = if each(true, false) { rulebook_text } else { marks_text }
   at = each(0..=damaged.size)
@@ -189,19 +175,9 @@ test "an invisible character changes no score, or is named in the refusal" with 
   })
 }
 
-const skating_rules = """
-  drop lowest: 1
-  drop highest: 1
-  element 3Lz: multiplier 0.59 base 5.90
-  component Skills: multiplier 2
-  round element product: half-away-from-zero
-  round component mean: half-away-from-zero
-
-  """
-
 test "a fraction that can't be part of a mixed number is a mark" with scenarios {
   expect_run(
-    skating_rules,
+    realistic_rules,
     "competitor: Ada\nelement 3Lz: 1/2 1/2 1 -1/2 1.0 1/2\ncomponent Skills: 7 +1/2 7 15/2 8\n",
     CommandResult {
       stdout: """
@@ -220,18 +196,11 @@ test "a fraction that can't be part of a mixed number is a mark" with scenarios 
 
 test "seven and a half, typed as 7 1/2, isn't scored as two marks" with scenarios {
   expect_run(
-    skating_rules,
+    realistic_rules,
     "competitor: Ada\nelement 3Lz: 1 2 2\ncomponent Skills: 7 1/2 7 1/2 8 7 8\n",
     refusal("marks:3: '7 1/2' could be one mark or two; write 7.5 for one, or 7 +1/2 for two"),
   )
 }
-
-const panel_rules = """
-  judges: 5
-  range element: -5 to 5 step 1
-  range component: 0 to 10 step 0.25
-  {skating_rules}
-  """
 
 test "dashes are no marks, and a short panel costs only its own competitor" with scenarios {
   marks_text = """
@@ -244,7 +213,7 @@ test "dashes are no marks, and a short panel costs only its own competitor" with
     component Skills: 7 7 - 7.5 7.25
 
     """
-  expect_run(panel_rules, marks_text, CommandResult {
+  expect_run(checked_rules, marks_text, CommandResult {
     exit_code: 1,
     stdout: """
       Ada
@@ -271,7 +240,7 @@ test "dashes are no marks, and a short panel costs only its own competitor" with
 
 test "a mark that's out of range is refused, even if it would be dropped" with scenarios {
   expect_run(
-    panel_rules,
+    checked_rules,
     "competitor: Ada\ncomponent Skills: 7 7 8 8 8\ncompetitor: Bo\ncomponent Skills: 7 7 85 8 8\n",
     refusal("marks:4: '85' is outside the component range, '0 to 10 step 0.25'"),
   )
@@ -279,7 +248,7 @@ test "a mark that's out of range is refused, even if it would be dropped" with s
 
 test "a mark that's left out is noticed" with scenarios {
   expect_run(
-    panel_rules,
+    checked_rules,
     "competitor: Ada\nelement 3Lz: 1 2 2 1\ncomponent Skills: 7 7 8 8 8\n",
     refusal("marks:2: this line has 4 entries, but the rulebook has 5 judges"),
   )
@@ -287,7 +256,7 @@ test "a mark that's left out is noticed" with scenarios {
 
 test "a last line that's cut short is noticed if it breaks a rule" with scenarios {
   expect_run(
-    panel_rules,
+    checked_rules,
     "competitor: Ada\nelement 3Lz: 1 2 2 1 1\ncomponent Skills: 8 8.25 8.5 8.5 8.2",
     refusal("marks:3: '8.2' isn't on a step of the component range, '0 to 10 step 0.25'"),
   )
@@ -295,7 +264,7 @@ test "a last line that's cut short is noticed if it breaks a rule" with scenario
 
 test "steps count from the lower end, and a range is only for its own kind" with scenarios {
   expect_run(
-    "{skating_rules}range component: 1/2 to 10 step 1/3\n",
+    "{realistic_rules}range component: 1/2 to 10 step 1/3\n",
     "competitor: Ada\nelement 3Lz: 20 20 20\ncomponent Skills: 0.5 5/6 1.5 59/6\n",
     CommandResult {
       stdout: """
@@ -314,28 +283,15 @@ test "steps count from the lower end, and a range is only for its own kind" with
 
 test "a range that runs backward is refused in the rulebook" with scenarios {
   expect_run(
-    "{skating_rules}range element: 5 to -5\n",
+    "{realistic_rules}range element: 5 to -5\n",
     "competitor: Ada\ncomponent Skills: 7 7 8 8 8\n",
     refusal("rules:7: the lower end, '5', is above the upper end, '-5'"),
   )
 }
 
-const short_rules = """
-  drop lowest: 0
-  drop highest: 0
-  element 2A: multiplier 1 base 3
-  component Skills: multiplier 1
-
-  """
-
-// A competitor's lines, with the marks for one element and one component.
-fn skater(name: Str, jump: Str, skills: Str) -> Text {
-  "competitor: {name}\nelement 2A: {jump}\ncomponent Skills: {skills}\n"
-}
-
 test "a tie-break and a cut change no breakdown" with scenarios {
   expect_run(
-    "{short_rules}tie-break: element\nadvance: 1\n",
+    "{untrimmed_rules}tie-break: element\nadvance: 1\n",
     skater("Bo", "0", "7") + skater("Ada", "1", "8"),
     CommandResult {
       stdout: """
@@ -362,24 +318,10 @@ test "a tie-break and a cut change no breakdown" with scenarios {
 
 test "a tie-break and a cut are checked even for breakdowns" with scenarios {
   expect_run(
-    "{short_rules}advance: 0\n",
+    "{untrimmed_rules}advance: 0\n",
     skater("Bo", "0", "7"),
     refusal("rules:5: '0' isn't a whole number from 1"),
   )
-}
-
-// Each segment is the text of a rulebook and of its marks, in files named rules1, marks1 and so on.
-fn expect_standings(segments: [(Text, Text)], expected: CommandResult) {
-  scenarios.run(main, autostart: false, () => {
-    var command = "--standings"
-    for at, (rulebook_text, marks_text) in segments {
-      scenarios.write_file("rules{at + 1}", rulebook_text)
-      scenarios.write_file("marks{at + 1}", marks_text)
-      command.add(" rules{at + 1} marks{at + 1}")
-    }
-
-    expect run_command(command) == expected
-  })
 }
 
 test "a segment's tie-break decides ranks and places, and those still level share one"
@@ -390,7 +332,7 @@ test "a segment's tie-break decides ranks and places, and those still level shar
     + skater("Bo", "2", "7")
     + skater("Cy", "3", "7")
     + skater("Flo", "0", "6")
-  expect_standings([("{short_rules}tie-break: element\n", short)], CommandResult {
+  expect_standings([("{untrimmed_rules}tie-break: element\n", short)], CommandResult {
     stdout: """
       Place  Competitor  Score 1  Rank 1  Total  Note
       1      Cy            13.00       1  13.00
@@ -407,8 +349,8 @@ test "a segment's tie-break decides ranks and places, and those still level shar
 test "each total is taken after its own rounding, and the sum is exact" with scenarios {
   short = skater("Ada", "0", "7 7 8") + skater("Bo", "0", "7.33") + skater("Cy", "0", "7.334")
   free = skater("Ada", "0", "7.996") + skater("Bo", "0", "8.004") + skater("Cy", "0", "8")
-  rounding_rules = "{short_rules}round total: half-away-from-zero\n"
-  expect_standings([(short_rules, short), (rounding_rules, free)], CommandResult {
+  rounding_rules = "{untrimmed_rules}round total: half-away-from-zero\n"
+  expect_standings([(untrimmed_rules, short), (rounding_rules, free)], CommandResult {
     stdout: """
       Place  Competitor  Score 1  Rank 1  Score 2  Rank 2   Total  Note
       1      Cy           10.334       1    11.00       1  21.334
@@ -432,9 +374,9 @@ test "equal sums go to the last segment in which the ranks differ" with scenario
     + skater("Bo", "0", "8")
     + skater("Cy", "0", "7")
     + skater("Di", "1", "6")
-  last_rules = "{short_rules}tie-break: component\n"
+  last_rules = "{untrimmed_rules}tie-break: component\n"
   expect_standings(
-    [(short_rules, first), (short_rules, second), (last_rules, third)],
+    [(untrimmed_rules, first), (untrimmed_rules, second), (last_rules, third)],
     CommandResult {
       stdout: """
         Place  Competitor  Score 1  Rank 1  Score 2  Rank 2  Score 3  Rank 3  Total  Note
@@ -449,13 +391,13 @@ test "equal sums go to the last segment in which the ranks differ" with scenario
 }
 
 test "a mistake in any segment's files gives no standings" with scenarios {
-  good: (Text, Text) = (short_rules, skater("Ada", "0", "8"))
+  good: (Text, Text) = (untrimmed_rules, skater("Ada", "0", "8"))
   expect_standings(
     [good, ("advance: all", "")],
     refusal("rules2:1: 'all' isn't a whole number from 1"),
   )
   expect_standings(
-    [good, (short_rules, "competitor:")],
+    [good, (untrimmed_rules, "competitor:")],
     refusal("marks2:1: expected 'competitor: NAME'"),
   )
 }
@@ -478,25 +420,21 @@ test "breakdowns take one pair of files, and standings one pair or more" with sc
   })
 }
 
-const four_advance = "{short_rules}tie-break: element\nadvance: 4\n"
-
-fn free_rules() -> Text {
-  short_rules.replace("Skills: multiplier 1", "Skills: multiplier 2")
-}
-
-fn five_skaters() -> Text {
-  skater("Ada", "2", "8")
+// A first segment, after which Cy is cut.
+fn five_cut_to_four() -> (Text, Text) {
+  short = skater("Ada", "2", "8")
     + skater("Bo", "1", "8")
     + skater("Cy", "0", "6")
     + skater("Di", "1", "7")
     + skater("Eve", "0", "7")
+  ("{untrimmed_rules}tie-break: element\nadvance: 4\n", short)
 }
 
 test "someone who is cut keeps their place when someone ahead withdraws" with scenarios {
   free = skater("Di", "1", "7") + skater("BO", "2", "8") + skater("Ada", "1", "8")
   segments: List<(Text, Text)> = [
-    (four_advance, five_skaters()),
-    ("{free_rules()}tie-break: component\n", free),
+    five_cut_to_four(),
+    ("{double_skills_rules}tie-break: component\n", free),
   ]
   expect_standings(segments, CommandResult {
     exit_code: 1,
@@ -519,7 +457,7 @@ test "the last segment can have a cut, which those level at the line survive" wi
     + skater("Cy", "0", "8")
     + skater("Di", "2", "8")
     + skater("Eve", "0", "7")
-  expect_standings([("{short_rules}advance: 2\n", short)], CommandResult {
+  expect_standings([("{untrimmed_rules}advance: 2\n", short)], CommandResult {
     stdout: """
       Place  Competitor  Score 1  Rank 1  Total  Note
       1      Di            13.00       1  13.00
@@ -533,26 +471,28 @@ test "the last segment can have a cut, which those level at the line survive" wi
 }
 
 test "someone with no place isn't cut, and is ranked in later segments" with scenarios {
-  trimming_rules = "{short_rules.replace(": 0", ": 1")}advance: 1\n"
   short = skater("Ada Berg", "1 1 1", "8 8 8") + skater("Bo", "2 2", "9 9 9")
   free = skater("Cy", "0", "7") + skater("Bo", "1", "9") + skater("ada  berg", "0", "8")
-  expect_standings([(trimming_rules, short), (free_rules(), free)], CommandResult {
-    exit_code: 1,
-    stdout: """
-      Place  Competitor   Score 1  Rank 1  Score 2  Rank 2     Total  Note
-      1      Ada Berg       12.00       1    19.00       2     31.00
-      -      Bo          no score       -    22.00       1  no score  no total in segment 1
-      -      Cy                 -       -    17.00       3  no score  not in segment 1
+  expect_standings(
+    [("{trimmed_rules}advance: 1\n", short), (double_skills_rules, free)],
+    CommandResult {
+      exit_code: 1,
+      stdout: """
+        Place  Competitor   Score 1  Rank 1  Score 2  Rank 2     Total  Note
+        1      Ada Berg       12.00       1    19.00       2     31.00
+        -      Bo          no score       -    22.00       1  no score  no total in segment 1
+        -      Cy                 -       -    17.00       3  no score  not in segment 1
 
-      """,
-    stderr: "panelscore: 2 competitors have no place\n",
-  })
+        """,
+      stderr: "panelscore: 2 competitors have no place\n",
+    },
+  )
 }
 
 test "someone who was cut is refused at their line, ahead of any later mistake" with scenarios {
   free = skater("Ada", "1", "8") + skater("cy", each("1", "x"), "8")
   expect_standings(
-    [(four_advance, five_skaters()), (free_rules(), free)],
+    [five_cut_to_four(), (double_skills_rules, free)],
     refusal("marks2:4: 'cy' was cut after segment 1"),
   )
 }
@@ -560,9 +500,9 @@ test "someone who was cut is refused at their line, ahead of any later mistake" 
 test "a cut bars someone from every later segment" with scenarios {
   expect_standings(
     [
-      (four_advance, five_skaters()),
-      (short_rules, skater("Ada", "1", "8")),
-      (short_rules, skater("Cy", "1", "8")),
+      five_cut_to_four(),
+      (untrimmed_rules, skater("Ada", "1", "8")),
+      (untrimmed_rules, skater("Cy", "1", "8")),
     ],
     refusal("marks3:1: 'Cy' was cut after segment 1"),
   )
@@ -576,8 +516,8 @@ test "the standings use totals less deductions, and a fall doesn't lose a tie-br
     + "deduction Fall: 1\ndeduction Fall: 1\n"
   free = skater("Ada", "1", "8") + "deduction Time violation: 0.5\n" + skater("Bo", "1", "7.75")
   segments: List<(Text, Text)> = [
-    ("{short_rules}tie-break: element\nadvance: 2\n", short),
-    (short_rules, free),
+    ("{untrimmed_rules}tie-break: element\nadvance: 2\n", short),
+    (untrimmed_rules, free),
   ]
   expect_standings(segments, CommandResult {
     stdout: """
@@ -602,10 +542,8 @@ test "a mistake in a deduction is located, and no scores are printed" with scena
     ),
     ("deduction Fall: 1\ndeduction: 1\ncomponent Skills: 8", "3: this deduction has no name"),
   )
-  expect_run(short_rules, "competitor: Ada\n{typed}\n", refusal("marks:{message}"))
+  expect_run(untrimmed_rules, "competitor: Ada\n{typed}\n", refusal("marks:{message}"))
 }
-
-fn trimmed_rules() -> Text { short_rules.replace(": 0", ": 1") }
 
 test "deductions are listed after the table, and aren't checked as marks" with scenarios {
   marks_text = """
@@ -620,7 +558,7 @@ test "deductions are listed after the table, and aren't checked as marks" with s
 
     """
   expect_run(
-    "{trimmed_rules()}judges: 3\nrange element: -5 to 5 step 1\nrange component: 5 to 10 step 1\n",
+    "{trimmed_rules}judges: 3\nrange element: -5 to 5 step 1\nrange component: 5 to 10 step 1\n",
     marks_text,
     CommandResult {
       stdout: """
@@ -656,7 +594,7 @@ test "a repeated deduction counts each time, and can take a total below zero" wi
     deduction Fall: 2
 
     """
-  expect_run("{short_rules}round total: toward-zero\n", marks_text, CommandResult {
+  expect_run("{untrimmed_rules}round total: toward-zero\n", marks_text, CommandResult {
     stdout: """
       Ada
         Item                Marks (dropped)   Mean  Multiplier  Product  Base  Score
@@ -681,7 +619,7 @@ test "deductions are listed even with no total, before the explanations" with sc
     deduction Late start: 1
 
     """
-  expect_run(trimmed_rules(), marks_text, CommandResult {
+  expect_run(trimmed_rules, marks_text, CommandResult {
     exit_code: 1,
     stdout: """
       Ada
@@ -707,17 +645,10 @@ test "deductions are listed even with no total, before the explanations" with sc
   })
 }
 
-const plain_rules = "drop lowest: 0\ndrop highest: 0\nelement A: multiplier 1\n"
-
-// Each competitor's lines, with one mark for element A.
-fn marked(competitors: [(Str, Int)]) -> Text {
-  competitors.map(((name, mark)) => "competitor: {name}\nelement A: {mark}\n").join("")
-}
-
 test "a Turkish name in capitals is the same competitor in the next segment" with scenarios {
-  short = marked([("Ayşe Yılmaz", 9), ("Bo", 5), ("Can ÇELİK", 7)])
-  free = marked([("Can Çelik", 8), ("Ayşe YILMAZ", 9), ("Bo", 5)])
-  expect_standings([(plain_rules, short), (plain_rules, free)], CommandResult {
+  short = skater("Ayşe Yılmaz", "0", "6") + skater("Bo", "0", "2") + skater("Can ÇELİK", "0", "4")
+  free = skater("Can Çelik", "0", "5") + skater("Ayşe YILMAZ", "0", "6") + skater("Bo", "0", "2")
+  expect_standings([(untrimmed_rules, short), (untrimmed_rules, free)], CommandResult {
     stdout: """
       Place  Competitor   Score 1  Rank 1  Score 2  Rank 2  Total  Note
       1      Ayşe Yılmaz     9.00       1     9.00       1  18.00
@@ -729,9 +660,15 @@ test "a Turkish name in capitals is the same competitor in the next segment" wit
 }
 
 test "a Greek name in capitals is the same competitor, but Léa isn't Lea" with scenarios {
-  short = marked([("Νίκος Παππάς", 9), ("Μάιος", 8), ("Léa", 6), ("Lea", 5)])
-  free = marked([("Lea", 4), ("Léa", 7), ("ΜΑΪΟΣ", 8), ("Νίκος ΠΑΠΠΑΣ", 9)])
-  expect_standings([(plain_rules, short), (plain_rules, free)], CommandResult {
+  short = skater("Νίκος Παππάς", "0", "6")
+    + skater("Μάιος", "0", "5")
+    + skater("Léa", "0", "3")
+    + skater("Lea", "0", "2")
+  free = skater("Lea", "0", "1")
+    + skater("Léa", "0", "4")
+    + skater("ΜΑΪΟΣ", "0", "5")
+    + skater("Νίκος ΠΑΠΠΑΣ", "0", "6")
+  expect_standings([(untrimmed_rules, short), (untrimmed_rules, free)], CommandResult {
     stdout: """
       Place  Competitor    Score 1  Rank 1  Score 2  Rank 2  Total  Note
       1      Νίκος Παππάς     9.00       1     9.00       1  18.00
@@ -745,23 +682,18 @@ test "a Greek name in capitals is the same competitor, but Léa isn't Lea" with 
 
 test "a name in capitals can't be listed again, or come back after a cut" with scenarios {
   (name, capitals) = each(("Ayşe Yılmaz", "Ayşe YILMAZ"), ("Νίκος Παππάς", "Νίκος ΠΑΠΠΑΣ"))
+  twice = skater(name, "0", "6") + skater(capitals, "0", "6") + skater("Bo", "0", "2")
   expect_standings(
-    [("{plain_rules}advance: 2\n", marked([(name, 9), (capitals, 9), ("Bo", 5)]))],
-    refusal("marks1:3: '{capitals}' is listed twice"),
+    [("{untrimmed_rules}advance: 2\n", twice)],
+    refusal("marks1:4: '{capitals}' is listed twice"),
   )
   expect_standings(
     [
-      ("{plain_rules}advance: 1\n", marked([("Bo", 9), (name, 5)])),
-      (plain_rules, marked([("Bo", 5), (capitals, 20)])),
+      ("{untrimmed_rules}advance: 1\n", skater("Bo", "0", "6") + skater(name, "0", "2")),
+      (untrimmed_rules, skater("Bo", "0", "2") + skater(capitals, "0", "17")),
     ],
-    refusal("marks2:3: '{capitals}' was cut after segment 1"),
+    refusal("marks2:4: '{capitals}' was cut after segment 1"),
   )
-}
-
-// Breakdowns and standings have to refuse these marks alike.
-fn expect_refused_marks(marks_text: Str, message: Str) {
-  expect_run(plain_rules, marks_text, refusal("marks:{message}"))
-  expect_standings([(plain_rules, marks_text)], refusal("marks1:{message}"))
 }
 
 test "a line that's joined to a competitor's name isn't scored as part of it" with scenarios {
@@ -773,8 +705,9 @@ test "a line that's joined to a competitor's name isn't scored as part of it" wi
 }
 
 test "a time isn't taken for a deduction's amount" with scenarios {
+  timed = "deduction Fall at 2:15{each("", ": 1")}"
   expect_refused_marks(
-    "competitor: Ada\nelement A: 9\ndeduction Fall at 2:15{each("", ": 1")}\n{marked([("Bo", 5)])}",
+    "competitor: Ada\nelement A: 9\n{timed}\ncompetitor: Bo\nelement A: 5\n",
     "3: a colon between digits looks like a time; write 'deduction NAME: AMOUNT'"
       + " with a space after its only colon, as in 'deduction Fall at 2m15s: 1'",
   )
@@ -789,7 +722,7 @@ test "any other colon may touch a digit, and an amount is shown exactly" with sc
     deduction Costume: 0.125
 
     """
-  expect_run(plain_rules, marks_text, CommandResult {
+  expect_run(one_element_rules, marks_text, CommandResult {
     stdout: """
       Ada
         Item              Marks (dropped)  Mean  Multiplier  Product  Base  Score
@@ -810,9 +743,9 @@ fn named_twice(marks_file: Str) -> CommandResult {
 
 test "one marks file isn't counted as two segments" with scenarios {
   scenarios.run(main, autostart: false, () => {
-    for name in ["rules", "final"] { scenarios.write_file(name, plain_rules) }
-    scenarios.write_file("short", marked([("Ada", 9), ("Bo", 5)]))
-    scenarios.write_file("free", marked([("Ada", 10), ("Bo", 20)]))
+    for name in ["rules", "final"] { scenarios.write_file(name, untrimmed_rules) }
+    scenarios.write_file("short", skater("Ada", "0", "6") + skater("Bo", "0", "2"))
+    scenarios.write_file("free", skater("Ada", "0", "7") + skater("Bo", "0", "17"))
     later = each("rules short", "rules free final short")
     expect run_command("--standings rules short {later}") == named_twice("short")
   })
@@ -838,8 +771,8 @@ test "a command is refused before any file is read, exactly when it repeats a ma
 }
 
 test "only names that are typed alike are the same marks file" with scenarios {
-  scenarios.run(main, autostart: false, files: [("rules", plain_rules)], () => {
-    for name in ["short", "Short"] { scenarios.write_file(name, marked([("Ada", 9)])) }
+  scenarios.run(main, autostart: false, files: [("rules", untrimmed_rules)], () => {
+    for name in ["short", "Short"] { scenarios.write_file(name, skater("Ada", "0", "6")) }
     expect run_command("--standings rules short rules {each("./short", "Short")}")
       == CommandResult {
         stdout: """
