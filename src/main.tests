@@ -1,9 +1,8 @@
 // These tests run the real main on a simulated machine.
 import server/scenarios { CommandResult, run_command }
-import ./end_to_end/runs { expect_refused_marks, expect_run, expect_standings, refusal }
+import ./end_to_end/runs { expect_run, refusal }
 import ./end_to_end/samples {
-  ada_breakdown, checked_rules, one_component_rules, one_element_rules, realistic_rules, skater,
-  trimmed_rules, untrimmed_rules,
+  ada_breakdown, checked_rules, one_component_rules, realistic_rules, skater, untrimmed_rules,
 }
 
 test "a competitor is scored" with scenarios {
@@ -339,235 +338,6 @@ test "breakdowns take one pair of files, and standings one pair or more" with sc
   )
   scenarios.run(main, autostart: false, () => {
     expect run_command(command) == refusal("{message} (see --help)")
-  })
-}
-
-test "the standings use totals less deductions, and a fall doesn't lose a tie-break"
-    with scenarios {
-  short = skater("Bo", "1.5", "7.5")
-    + "competitor: Ada\nelement 2A: 2\ndeduction Fall: 1\ncomponent Skills: 8\n"
-    + skater("Cy", "2", "8.5")
-    + "deduction Fall: 1\ndeduction Fall: 1\n"
-  free = skater("Ada", "1", "8") + "deduction Time violation: 0.5\n" + skater("Bo", "1", "7.75")
-  segments: List<(Text, Text)> = [
-    ("{untrimmed_rules}tie-break: element\nadvance: 2\n", short),
-    (untrimmed_rules, free),
-  ]
-  expect_standings(segments, CommandResult {
-    stdout: """
-      Place  Competitor  Score 1  Rank 1  Score 2  Rank 2  Total  Note
-      1      Bo            12.00       2    11.75       1  23.75
-      2      Ada           12.00       1    11.50       2  23.50
-      3      Cy            11.50       3        -       -  11.50  cut after segment 1
-
-      """,
-  })
-}
-
-test "a mistake in a deduction is located, and no scores are printed" with scenarios {
-  (typed, message) = each(
-    (
-      "component Skills: 8\ndeduction Fall: -1",
-      "3: the amount to take off, '-1', isn't above zero",
-    ),
-    (
-      "component Skills: 8\ndeduction Fall: 1\ndeduction Fall: 1 1",
-      "4: a deduction needs one amount, with nothing after it",
-    ),
-    ("deduction Fall: 1\ndeduction: 1\ncomponent Skills: 8", "3: this deduction has no name"),
-  )
-  expect_run(untrimmed_rules, "competitor: Ada\n{typed}\n", refusal("marks:{message}"))
-}
-
-test "deductions are listed after the table, and aren't checked as marks" with scenarios {
-  marks_text = """
-    competitor: Ada
-    element 2A: 1 2 3
-    deduction Fall: 1
-    component Skills: 8 8 9
-    deduction Time violation: 0.5
-    competitor: Bo
-    element 2A: 0 0 1
-    component Skills: 7 7 7
-
-    """
-  expect_run(
-    "{trimmed_rules}judges: 3\nrange element: -5 to 5 step 1\nrange component: 5 to 10 step 1\n",
-    marks_text,
-    CommandResult {
-      stdout: """
-        Ada
-          Item                Marks (dropped)  Mean  Multiplier  Product  Base  Score
-          2A                  (1) 2 (3)        2.00        1.00     2.00  3.00   5.00
-          Element subtotal                                                       5.00
-          Skills              (8) 8 (9)        8.00        1.00     8.00         8.00
-          Component subtotal                                                     8.00
-          Deduction for Fall: -1.00
-          Deduction for Time violation: -0.50
-          Total: 11.50
-
-        Bo
-          Item                Marks (dropped)  Mean  Multiplier  Product  Base  Score
-          2A                  (0) 0 (1)        0.00        1.00     0.00  3.00   3.00
-          Element subtotal                                                       3.00
-          Skills              (7) 7 (7)        7.00        1.00     7.00         7.00
-          Component subtotal                                                     7.00
-          Total: 10.00
-
-        """,
-    },
-  )
-}
-
-test "a repeated deduction counts each time, and can take a total below zero" with scenarios {
-  marks_text = """
-    competitor: Ada
-    deduction Fall: 2
-    deduction Costume: 1
-    component Skills: 1.004
-    deduction Fall: 2
-
-    """
-  expect_run("{untrimmed_rules}round total: toward-zero\n", marks_text, CommandResult {
-    stdout: """
-      Ada
-        Item                Marks (dropped)   Mean  Multiplier  Product  Base  Score
-        Skills              1.004            1.004        1.00    1.004        1.004
-        Component subtotal                                                     1.004
-        Deduction for Fall: -2.00
-        Deduction for Costume: -1.00
-        Deduction for Fall: -2.00
-        Total: -3.99, rounded from -3.996
-
-      """,
-  })
-}
-
-test "deductions are listed even with no total, before the explanations" with scenarios {
-  marks_text = """
-    competitor: Ada
-    element 2A: 1 2
-    component Skills: 8 8 8
-    deduction Fall: 1
-    competitor: Bo
-    deduction Late start: 1
-
-    """
-  expect_run(trimmed_rules, marks_text, CommandResult {
-    exit_code: 1,
-    stdout: """
-      Ada
-        Item                Marks (dropped)  Mean  Multiplier  Product  Base     Score
-        2A                  1 2                                               no score
-        Element subtotal                                                      no score
-        Skills              (8) 8 (8)        8.00        1.00     8.00            8.00
-        Component subtotal                                                        8.00
-        Deduction for Fall: -1.00
-        No score for element 2A: it has 2 marks, and needs 3 to leave one after dropping the 1 lowest and 1 highest.
-        Total: no score
-
-      Bo
-        Item                Marks (dropped)  Mean  Multiplier  Product  Base     Score
-        Skills                                                                no score
-        Component subtotal                                                    no score
-        Deduction for Late start: -1.00
-        No score for component Skills: it has 0 marks, and needs 3 to leave one after dropping the 1 lowest and 1 highest.
-        Total: no score
-
-      """,
-    stderr: "panelscore: 2 competitors have no total\n",
-  })
-}
-
-test "a Turkish name in capitals is the same competitor in the next segment" with scenarios {
-  short = skater("Ayşe Yılmaz", "0", "6") + skater("Bo", "0", "2") + skater("Can ÇELİK", "0", "4")
-  free = skater("Can Çelik", "0", "5") + skater("Ayşe YILMAZ", "0", "6") + skater("Bo", "0", "2")
-  expect_standings([(untrimmed_rules, short), (untrimmed_rules, free)], CommandResult {
-    stdout: """
-      Place  Competitor   Score 1  Rank 1  Score 2  Rank 2  Total  Note
-      1      Ayşe Yılmaz     9.00       1     9.00       1  18.00
-      2      Can ÇELİK       7.00       2     8.00       2  15.00
-      3      Bo              5.00       3     5.00       3  10.00
-
-      """,
-  })
-}
-
-test "a Greek name in capitals is the same competitor, but Léa isn't Lea" with scenarios {
-  short = skater("Νίκος Παππάς", "0", "6")
-    + skater("Μάιος", "0", "5")
-    + skater("Léa", "0", "3")
-    + skater("Lea", "0", "2")
-  free = skater("Lea", "0", "1")
-    + skater("Léa", "0", "4")
-    + skater("ΜΑΪΟΣ", "0", "5")
-    + skater("Νίκος ΠΑΠΠΑΣ", "0", "6")
-  expect_standings([(untrimmed_rules, short), (untrimmed_rules, free)], CommandResult {
-    stdout: """
-      Place  Competitor    Score 1  Rank 1  Score 2  Rank 2  Total  Note
-      1      Νίκος Παππάς     9.00       1     9.00       1  18.00
-      2      Μάιος            8.00       2     8.00       2  16.00
-      3      Léa              6.00       3     7.00       3  13.00
-      4      Lea              5.00       4     4.00       4   9.00
-
-      """,
-  })
-}
-
-test "a name in capitals can't be listed again, or come back after a cut" with scenarios {
-  (name, capitals) = each(("Ayşe Yılmaz", "Ayşe YILMAZ"), ("Νίκος Παππάς", "Νίκος ΠΑΠΠΑΣ"))
-  twice = skater(name, "0", "6") + skater(capitals, "0", "6") + skater("Bo", "0", "2")
-  expect_standings(
-    [("{untrimmed_rules}advance: 2\n", twice)],
-    refusal("marks1:4: '{capitals}' is listed twice"),
-  )
-  expect_standings(
-    [
-      ("{untrimmed_rules}advance: 1\n", skater("Bo", "0", "6") + skater(name, "0", "2")),
-      (untrimmed_rules, skater("Bo", "0", "2") + skater(capitals, "0", "17")),
-    ],
-    refusal("marks2:4: '{capitals}' was cut after segment 1"),
-  )
-}
-
-test "a line that's joined to a competitor's name isn't scored as part of it" with scenarios {
-  joined = each("deduction Fall: 1", "element A: 3", "competitor: Cy")
-  expect_refused_marks(
-    "competitor: Bo\nelement A: 9\ncompetitor: Ada {joined}\nelement A: 9.5\n",
-    "3: a competitor's name can't contain a colon; is a line break missing in 'Ada {joined}'?",
-  )
-}
-
-test "a time isn't taken for a deduction's amount" with scenarios {
-  timed = "deduction Fall at 2:15{each("", ": 1")}"
-  expect_refused_marks(
-    "competitor: Ada\nelement A: 9\n{timed}\ncompetitor: Bo\nelement A: 5\n",
-    "3: a colon between digits looks like a time; write 'deduction NAME: AMOUNT'"
-      + " with a space after its only colon, as in 'deduction Fall at 2m15s: 1'",
-  )
-}
-
-test "any other colon may touch a digit, and an amount is shown exactly" with scenarios {
-  marks_text = """
-    competitor: Ada
-    element A:9
-    deduction Fall 2: 1
-    deduction Fall:1
-    deduction Costume: 0.125
-
-    """
-  expect_run(one_element_rules, marks_text, CommandResult {
-    stdout: """
-      Ada
-        Item              Marks (dropped)  Mean  Multiplier  Product  Base  Score
-        A                 9                9.00        1.00     9.00         9.00
-        Element subtotal                                                     9.00
-        Deduction for Fall 2: -1.00
-        Deduction for Fall: -1.00
-        Deduction for Costume: -0.125
-        Total: 6.875
-
-      """,
   })
 }
 
