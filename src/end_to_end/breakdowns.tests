@@ -2,12 +2,70 @@
 import server/scenarios { CommandResult }
 import ./runs { expect_run }
 import ./samples {
-  ada_breakdown, checked_rules, one_component_rules, realistic_rules, skater, untrimmed_rules,
+  ada_breakdown, checked_rules, one_component_rules, one_element_rules, realistic_rules, skater,
+  untrimmed_rules,
 }
 
 test "a competitor is scored" with scenarios {
   expect_run(one_component_rules, "competitor: Ada\ncomponent Style: 9 7 8", CommandResult {
     stdout: ada_breakdown,
+  })
+}
+
+test "only the stated numbers of tied marks are dropped, and one that's left is its own mean"
+    with scenarios {
+  expect_run(
+    "drop lowest: 1\ndrop highest: 2\nelement A: multiplier 1 base 3\n",
+    "competitor: Ada\nelement A: 3 1 3 1 3 1\nelement A: 2 2 2 2\n",
+    CommandResult {
+      stdout: """
+        Ada
+          Item              Marks (dropped)    Mean  Multiplier  Product  Base  Score
+          A                 (1) 1 1 3 (3) (3)   5/3        1.00      5/3  3.00   14/3
+          A                 (2) 2 (2) (2)      2.00        1.00     2.00  3.00   5.00
+          Element subtotal                                                       29/3
+          Total: 29/3 (9.6666...)
+
+        """,
+    },
+  )
+}
+
+test "each step is rounded in its own mode, at exact halves and below zero" with scenarios {
+  rulebook_text = """
+    drop lowest: 0
+    drop highest: 0
+    element A: multiplier 0.5
+    component S: multiplier 0.5
+    round element mean: half-even
+    round element subtotal: half-ceiling
+    round component product: half-toward-zero
+    round total: floor
+
+    """
+  marks_text = """
+    competitor: Ada
+    element A: -0.25 0
+    element A: -0.27 0
+    element A: -0.01
+    component S: 7.25
+    deduction Fall: 1/3
+
+    """
+  expect_run(rulebook_text, marks_text, CommandResult {
+    stdout: """
+      Ada
+        Item                Marks (dropped)             Mean  Multiplier        Product  Base            Score
+        A                   -0.25 0          -0.125 -> -0.12        0.50          -0.06                  -0.06
+        A                   -0.27 0          -0.135 -> -0.14        0.50          -0.07                  -0.07
+        A                   -0.01                      -0.01        0.50         -0.005                 -0.005
+        Element subtotal                                                                       -0.135 -> -0.13
+        S                   7.25                        7.25        0.50  3.625 -> 3.62                   3.62
+        Component subtotal                                                                                3.62
+        Deduction for Fall: -1/3
+        Total: 3.15, rounded from 947/300
+
+      """,
   })
 }
 
@@ -141,4 +199,26 @@ test "files of marks can be joined end to end" with scenarios {
     "\u{feff}competitor: Ada\ncomponent Style: 9 7 8\n{bo}",
     CommandResult { stdout: "{ada_breakdown}\n{ada_breakdown.replace("Ada", "Bo")}" },
   )
+}
+
+test "commenting out a competitor's line gives their marks to the one above" with scenarios {
+  first_file = "\u{feff}competitor: Ada\r\nelement A: 5\r\n# competitor: Cy\r\nelement A: 6\r\n"
+  second_file = "\u{feff}# Group 2\r\ncompetitor: Bo"
+  expect_run(one_element_rules, first_file + second_file, CommandResult {
+    exit_code: 1,
+    stdout: """
+      Ada
+        Item              Marks (dropped)  Mean  Multiplier  Product  Base  Score
+        A                 5                5.00        1.00     5.00         5.00
+        A                 6                6.00        1.00     6.00         6.00
+        Element subtotal                                                    11.00
+        Total: 11.00
+
+      Bo
+        No marks were given.
+        Total: no score
+
+      """,
+    stderr: "panelscore: 1 competitor has no total\n",
+  })
 }

@@ -3,11 +3,20 @@ import server/scenarios { run_command }
 import ../main
 import ./runs { expect_run, refusal }
 import ./samples {
-  ada_breakdown, checked_rules, one_component_rules, realistic_rules, skater, untrimmed_rules,
+  ada_breakdown, checked_rules, one_component_rules, one_element_rules, realistic_rules, skater,
+  untrimmed_rules,
 }
 
 test "a mistake in the rulebook names that file" with scenarios {
   expect_run("drop lowest: 1", "", refusal("rules: there's no line such as 'drop highest: 1'"))
+}
+
+test "a rule can't be stated twice, even if both lines agree" with scenarios {
+  expect_run(
+    "{one_element_rules}round total: floor\nround total: floor\n",
+    "competitor: Ada\nelement A: 9\n",
+    refusal("rules:5: 'round total' is stated twice"),
+  )
 }
 
 test "a range that runs backward is refused in the rulebook" with scenarios {
@@ -130,9 +139,11 @@ test "a damaged file is scored or refused, and never crashes the program" (
 }
 
 test "a refusal names the invisible character that caused it" with scenarios {
+  (rulebook_text, line) =
+    each((one_component_rules, "component Style: 9 7 8"), (one_element_rules, "element A: 9 8"))
   expect_run(
-    one_component_rules,
-    "competitor: Ada\ncomponent Style: 9 7 8\u{200b}",
+    rulebook_text,
+    "competitor: Ada\n{line}\u{200b}{each("", "\n")}",
     refusal(
       "marks:2: '8\u{200b}' isn't a number such as 3, -0.25 or 2/3"
         + " (this line has an invisible character, U+200B)"

@@ -38,6 +38,30 @@ test "a Greek name in capitals is the same competitor, but Léa isn't Lea" with 
   })
 }
 
+test "Sıla is Sila, but O'Neil isn't O’Neil" with scenarios {
+  short = skater("Sıla", "0", "6") + skater("O'Neil", "0", "5") + skater("Zoë", "0", "4")
+  free = skater("ZOE\u{308}", "0", "5") + skater("O’Neil", "0", "6") + skater("Sila", "0", "2")
+  expect_standings([(untrimmed_rules, short), (untrimmed_rules, free)], CommandResult {
+    exit_code: 1,
+    stdout: """
+      Place  Competitor  Score 1  Rank 1  Score 2  Rank 2     Total  Note
+      1      Zoë            7.00       3     8.00       2     15.00
+      2      Sıla           9.00       1     5.00       3     14.00
+      -      O'Neil         8.00       2        -       -  no score  not in segment 2
+      -      O’Neil            -       -     9.00       1  no score  not in segment 1
+
+      """,
+    stderr: "panelscore: 2 competitors have no place\n",
+  })
+}
+
+test "an item's name has to match the rulebook's in case" with scenarios {
+  expect_refused_marks(
+    "competitor: Ada\nelement A: 9\nelement a: 8\n",
+    "3: the rulebook has no element 'a'",
+  )
+}
+
 test "a name in capitals can't be listed again, or come back after a cut" with scenarios {
   (name, capitals) = each(("Ayşe Yılmaz", "Ayşe YILMAZ"), ("Νίκος Παππάς", "Νίκος ΠΑΠΠΑΣ"))
   twice = skater(name, "0", "6") + skater(capitals, "0", "6") + skater("Bo", "0", "2")

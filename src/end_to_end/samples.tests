@@ -1,7 +1,7 @@
 // The rulebooks and marks that the end-to-end tests share. Each rulebook ends with a line break, so
 // that a test can add lines to it.
 
-pub const drop_none = "drop lowest: 0\ndrop highest: 0\n"
+const drop_none = "drop lowest: 0\ndrop highest: 0\n"
 const drop_both_ends = "drop lowest: 1\ndrop highest: 1\n"
 
 pub const one_element_rules = "{drop_none}element A: multiplier 1\n"

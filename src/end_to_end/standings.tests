@@ -131,6 +131,29 @@ test "the last segment can have a cut, which those level at the line survive" wi
   })
 }
 
+test "someone who loses a tie-break at the line is cut, and the winner gets no note"
+    with scenarios {
+  short = skater("Di", "-2", "5")
+    + skater("Cy", "-1", "5")
+    + skater("Ada", "1", "5")
+    + skater("Bo", "0", "5")
+  free = skater("Ada", "0", "5") + skater("Bo", "0", "6") + skater("Cy", "-2", "4")
+  segments: List<(Text, Text)> = [
+    ("{untrimmed_rules}advance: 3\n", short),
+    ("{untrimmed_rules}tie-break: component\nadvance: 1\n", free),
+  ]
+  expect_standings(segments, CommandResult {
+    stdout: """
+      Place  Competitor  Score 1  Rank 1  Score 2  Rank 2  Total  Note
+      1      Bo             8.00       2     9.00       1  17.00
+      2      Ada            9.00       1     8.00       2  17.00  cut after segment 2
+      3      Cy             7.00       3     5.00       3  12.00  cut after segment 2
+      4      Di             6.00       4        -       -   6.00  cut after segment 1
+
+      """,
+  })
+}
+
 test "someone with no place isn't cut, and is ranked in later segments" with scenarios {
   short = skater("Ada Berg", "1 1 1", "8 8 8") + skater("Bo", "2 2", "9 9 9")
   free = skater("Cy", "0", "7") + skater("Bo", "1", "9") + skater("ada  berg", "0", "8")
