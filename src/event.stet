@@ -4,7 +4,7 @@ part proofs/event
 import big { Integer }
 import ./fraction { Fraction, exact_sum }
 import ./marks { Competitor }
-import ./names { NameKey }
+import ./names { CompetitorKey }
 import ./ranking { Merit }
 import ./rulebook { Cutoff, Rulebook }
 import ./segment { Score, Showing }
@@ -12,7 +12,7 @@ import ./segment { Score, Showing }
 // Someone who is in at least one segment. They have a sum and a place only if they have a total in
 // each of their showings.
 pub data Entrant {
-  key: NameKey,
+  key: CompetitorKey,
   name: Text,               // as it was first spelled
   showings: List<Showing>,  // one for each segment, up to their cut
   sum: Fraction?,
@@ -168,7 +168,7 @@ spec fn misses_cut(place: Int?, advance: Cutoff?) -> Bool {
 }
 
 // Returns the number of the segment after which each was cut.
-pub fn Event.cuts(self) -> Map<NameKey, Int> {
+pub fn Event.cuts(self) -> Map<CompetitorKey, Int> {
   claim every entrant in @entrants {
     if entrant.is_cut { result.has(entrant.key) }
   }
@@ -179,7 +179,7 @@ pub fn Event.cuts(self) -> Map<NameKey, Int> {
     }
   }
 
-  var found = Map<NameKey, Int>()
+  var found = Map<CompetitorKey, Int>()
   for entrant in @entrants {
     if entrant.is_cut { found[entrant.key] = entrant.showings.size }
   }
@@ -187,7 +187,7 @@ pub fn Event.cuts(self) -> Map<NameKey, Int> {
   found
 }
 
-fn by_key(competitors: [Competitor], showings: [Showing]) -> Map<NameKey, Showing> {
+fn by_key(competitors: [Competitor], showings: [Showing]) -> Map<CompetitorKey, Showing> {
   proved require showings.size == competitors.size,
     competitors.all_distinct(competitor => competitor.key)
   claim every at, competitor in competitors { result.get(competitor.key) == showings[at] }
@@ -195,7 +195,7 @@ fn by_key(competitors: [Competitor], showings: [Showing]) -> Map<NameKey, Showin
     any competitor in competitors { competitor.key == key }
   }
 
-  var found = Map<NameKey, Showing>()
+  var found = Map<CompetitorKey, Showing>()
   for at, competitor in competitors { found[competitor.key] = showings[at] }
   found
 }
@@ -235,7 +235,7 @@ fn newcomer(competitor: Competitor, missed: Size) -> Entrant {
   }
 }
 
-fn record_all(edit entrants: List<Entrant>, showings: Map<NameKey, Showing>) {
+fn record_all(edit entrants: List<Entrant>, showings: Map<CompetitorKey, Showing>) {
   proved require every entrant in entrants { entrant.adds_up() }
   claim entrants.size == (old entrants).size
   claim every at, before in old entrants {

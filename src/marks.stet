@@ -2,7 +2,7 @@
 import unicode
 import ./fraction { Fraction }
 import ./lines { Entry, Mistake }
-import ./names { NameKey }
+import ./names { CompetitorKey, ItemKey, is_blank_name }
 import ./notation { is_mixed_number, meaning, spells }
 import ./numeral
 import ./panel { Trim }
@@ -25,7 +25,7 @@ pub data Deduction { name: Text, amount: Amount }
 // it. The key is the same for every spelling of the name.
 pub data Competitor {
   name: Text,
-  key: NameKey,
+  key: CompetitorKey,
   items: List<MarkedItem>,
   deductions: List<Deduction>,
 }
@@ -62,7 +62,11 @@ spec fn Competitor.follows_so_far(self, rules: Rulebook) -> Bool {
 const keywords = "competitor, element, component or deduction"
 
 // `cuts` has those who may not be listed, each with the number of the segment that was their last.
-pub fn parse(text: Str, rules: Rulebook, cuts: Map<NameKey, Int> = Map()) -> List<Competitor> {
+pub fn parse(
+  text: Str,
+  rules: Rulebook,
+  cuts: Map<CompetitorKey, Int> = Map(),
+) -> List<Competitor> {
   claim if succeeds { result.size > 0 }
   claim if succeeds {
     every competitor in result { competitor.follows(rules) }
@@ -79,7 +83,7 @@ pub fn parse(text: Str, rules: Rulebook, cuts: Map<NameKey, Int> = Map()) -> Lis
     every competitor in result { not competitor.name.has(':') }
   }
 
-  var competitors = List<Competitor>(), name_keys = Set<NameKey>()
+  var competitors = List<Competitor>(), name_keys = Set<CompetitorKey>()
   lines.each_entry(text, entry => {
     invariant every competitor in competitors { competitor.follows_so_far(rules) }
     invariant every competitor in competitors {
@@ -88,7 +92,7 @@ pub fn parse(text: Str, rules: Rulebook, cuts: Map<NameKey, Int> = Map()) -> Lis
 
     if entry.keyword == "competitor" {
       name = read_name(entry)
-      key = NameKey(name).for_competitor()
+      key = CompetitorKey(name)
       if not name_keys.add(key) { fail entry.mistake("'{name}' is listed twice") }
       if cuts.get(key) is some(number) {
         fail entry.mistake("'{name}' was cut after segment {number}")
@@ -126,7 +130,7 @@ fn Competitor.has(self, item: Item) -> Bool { @items.any(marked => marked.item =
 fn read_name(entry: Entry) -> Text {
   claim if succeeds { not result.has(':') }
 
-  if NameKey(entry.value).text.is_empty() or not entry.name.is_empty() {
+  if is_blank_name(entry.value) or not entry.name.is_empty() {
     fail entry.mistake("expected 'competitor: NAME'")
   }
 
@@ -142,13 +146,13 @@ fn read_name(entry: Entry) -> Text {
 fn read_deduction(entry: Entry) -> Deduction {
   spec words = unicode.words(entry.value)
   spec has_amount = words.size == 1 and meaning(words[0]) is some(number) and number.top > 0
-  spec has_name = not NameKey(entry.name).text.is_empty()
+  spec has_name = not is_blank_name(entry.name)
   claim succeeds == (has_name and has_amount and not entry.has_colon_between_digits)
   claim if succeeds {
     result.name == entry.name and spells(words[0], result.amount)
   }
 
-  if NameKey(entry.name).text.is_empty() { fail entry.mistake("this deduction has no name") }
+  if is_blank_name(entry.name) { fail entry.mistake("this deduction has no name") }
   if entry.has_colon_between_digits {
     // This doesn't suggest the same line with a space, since that would take off the seconds.
     fail entry.mistake(
@@ -170,7 +174,7 @@ fn read_marked_item(entry: Entry, rules: Rulebook) -> MarkedItem {
   }
 
   claim if succeeds {
-    result.item.kind.name == entry.keyword and result.item.key == NameKey(entry.name)
+    result.item.kind.name == entry.keyword and result.item.key == ItemKey(entry.name)
   }
 
   spec words = unicode.words(entry.value)

@@ -22,7 +22,7 @@ test "marks belong to the competitor above them, and get their item's rule" {
     read("competitor: Ada  Berg\nelement 2A: 1\t-0.5\ncompetitor: Bo\ncomponent Style: 7")
   expect competitors.map(competitor => competitor.name) == ["Ada Berg", "Bo"]
   expect competitors[0].items[0] == MarkedItem {
-    item: Item { kind: :element, key: NameKey("2A") },
+    item: Item { kind: :element, key: ItemKey("2A") },
     rule: ItemRule { name: "2A", multiplier: ratio(33, 100), base: ratio(33, 10) },
     marks: [ratio(1, 1), ratio(-1, 2)],
   }

@@ -1,24 +1,21 @@
-// Names are compared by how they look, since pasted text can differ in ways that nobody can see.
+// When two spellings are the same name. Pasted text can differ in ways that nobody can see, so
+// those are ignored in every name. A competitor's name also ignores what capitals can change.
 import unicode
 
-// A name with no invisible characters, one space between its words, and its accents in one form.
-pub type NameKey { pub readonly text: Text }
+// The same for all spellings of an item's name that differ only in ways that can't be seen.
+pub type ItemKey { pub readonly text: Text }
 
-pub fn NameKey.new(typed: Str) -> NameKey {
-  var visible = ""
-  for c in typed.chars {
-    if not is_invisible(c) { visible.push_char(c) }
-  }
+pub fn ItemKey.new(typed: Str) -> ItemKey { ItemKey { text: visible_form(typed) } }
 
-  NameKey { text: unicode.nfc(unicode.words(visible).join(" ")) }
-}
+// The same for all spellings of one competitor's name, which is looser than an item's.
+pub type CompetitorKey { pub readonly text: Text }
 
 // A competitor's name may be in capitals, and a file doesn't say in which language. Turkish pairs ı
 // with I and i with İ, and Greek capitals drop some accents and add others. So besides case, this
 // ignores whether an i has its dot, and the accents on a Greek letter.
-pub fn NameKey.for_competitor(self) -> NameKey {
+pub fn CompetitorKey.new(typed: Str) -> CompetitorKey {
   var kept = "", base = Char(' ')
-  for c in unicode.nfd(unicode.name_key(@text)).chars {
+  for c in unicode.nfd(unicode.name_key(visible_form(typed))).chars {
     if unicode.category(c) != :nonspacing_mark {
       base = if c == 'ı' { 'i' } else { c }
       kept.push_char(base)
@@ -27,7 +24,20 @@ pub fn NameKey.for_competitor(self) -> NameKey {
     }
   }
 
-  NameKey { text: unicode.nfc(kept) }
+  CompetitorKey { text: unicode.nfc(kept) }
+}
+
+// Whether there's nothing to see, which counts as having no name.
+pub fn is_blank_name(typed: Str) -> Bool { typed.chars.all(c => c.is_space() or is_invisible(c)) }
+
+// The name with no invisible characters, one space between its words, and its accents in one form.
+fn visible_form(typed: Str) -> Text {
+  var visible = ""
+  for c in typed.chars {
+    if not is_invisible(c) { visible.push_char(c) }
+  }
+
+  unicode.nfc(unicode.words(visible).join(" "))
 }
 
 const dot_above = '\u{307}'

@@ -3,7 +3,7 @@ import big { Integer }
 import unicode
 import ./fraction { Fraction, Ratio }
 import ./lines { Entry, Mistake }
-import ./names { NameKey }
+import ./names { ItemKey, is_blank_name }
 import ./notation { meaning, spells }
 import ./numeral
 import ./panel { Trim }
@@ -13,7 +13,7 @@ import ./rounding { Mode }
 pub type Kind = element | component
 
 // Something that a panel marks.
-pub data Item { kind: Kind, key: NameKey }
+pub data Item { kind: Kind, key: ItemKey }
 
 // The name is spelled as in the rulebook, since some scripts need their invisible characters.
 pub data ItemRule { name: Text, multiplier: Fraction, base: Fraction? }
@@ -221,9 +221,8 @@ fn read_mode(entry: Entry) -> Mode {
 }
 
 pub fn read_item(kind: Kind, entry: Entry) -> Item {
-  key = NameKey(entry.name)
-  if key.text.is_empty() { fail entry.mistake("this {kind.name} has no name") }
-  Item { kind, key }
+  if is_blank_name(entry.name) { fail entry.mistake("this {kind.name} has no name") }
+  Item { kind, key: ItemKey(entry.name) }
 }
 
 fn read_item_rule(kind: Kind, entry: Entry) -> ItemRule {

@@ -17,15 +17,15 @@ test "a rulebook states trimming, items and rounding" {
   expect rules.trim == Trim { lowest: 0, highest: 2 }
   expect rules.items == Map.of_pairs([
     (
-      Item { kind: :element, key: NameKey("3Lz") },
+      Item { kind: :element, key: ItemKey("3Lz") },
       ItemRule { name: "3Lz", multiplier: ratio(59, 100), base: ratio(59, 10) },
     ),
     (
-      Item { kind: :element, key: NameKey("Fall") },
+      Item { kind: :element, key: ItemKey("Fall") },
       ItemRule { name: "Fall", multiplier: ratio(-1, 1), base: none },
     ),
     (
-      Item { kind: :component, key: NameKey("Skating skills") },
+      Item { kind: :component, key: ItemKey("Skating skills") },
       ItemRule { name: "Skating skills", multiplier: ratio(5, 3), base: none },
     ),
   ])
