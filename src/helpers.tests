@@ -3,7 +3,7 @@ import big { Integer }
 import ./event { Event }
 import ./fraction { Fraction }
 import ./lines { Mistake }
-import ./marks
+import ./marks { Competitor }
 import ./rulebook
 
 pub type Denominator = Int where 1 <= it <= 1000
@@ -25,6 +25,30 @@ pub fn mistake_in(read: fn() fails Mistake) -> Text {
   "no mistake"
 }
 
+pub const sample_rules = """
+  drop lowest: 1
+  drop highest: 1
+  element 2A: multiplier 0.33 base 3.30
+  component Style: multiplier 2
+  """
+
+pub fn competitors_in(text: Str) -> List<Competitor> {
+  marks.parse(text, rulebook.parse(sample_rules))
+}
+
+pub fn marks_refusal(text: Str) -> Text {
+  mistake_in(() => { _ = competitors_in(text) })
+}
+
+// Reads line 2 of a marks file, under sample_rules and any more.
+pub fn read_under(more_rules: Str, line: Str) -> Competitor {
+  marks.parse("competitor: Ada\n{line}", rulebook.parse("{sample_rules}\n{more_rules}"))[0]
+}
+
+pub fn refusal_under(more_rules: Str, line: Str) -> Text {
+  mistake_in(() => { _ = read_under(more_rules, line) })
+}
+
 // Each segment is the end of its rulebook, and then its totals, as in "Ada=7 Bo=15/2 Cy=". Cy is in
 // that segment, but has no total.
 pub fn event_of(segments: [(Str, Str)]) -> Event {
@@ -37,4 +61,11 @@ pub fn event_of(segments: [(Str, Str)]) -> Event {
   }
 
   built
+}
+
+// Returns the places in that event, written as its totals are.
+pub fn places_in(segments: [(Str, Str)]) -> Text {
+  event_of(segments).entrants
+    .map(entrant => "{entrant.name}={entrant.place.map(place => "{place}") else ""}")
+    .join(" ")
 }

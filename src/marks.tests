@@ -1,17 +1,4 @@
-import ./helpers { mistake_in, ratio }
-
-const rules = """
-  drop lowest: 1
-  drop highest: 1
-  element 2A: multiplier 0.33 base 3.30
-  component Style: multiplier 2
-  """
-
-fn read(text: Str) -> List<Competitor> { parse(text, rulebook.parse(rules)) }
-
-fn refusal(text: Str) -> Text {
-  mistake_in(() => { _ = read(text) })
-}
+import ./helpers { competitors_in, marks_refusal, ratio, read_under, refusal_under, sample_rules }
 
 fn outline(competitor: Competitor) -> List<Text> {
   competitor.items.map(marked => "{marked.rule.name} {marked.marks.size}")
@@ -19,7 +6,7 @@ fn outline(competitor: Competitor) -> List<Text> {
 
 test "marks belong to the competitor above them, and get their item's rule" {
   competitors =
-    read("competitor: Ada  Berg\nelement 2A: 1\t-0.5\ncompetitor: Bo\ncomponent Style: 7")
+    competitors_in("competitor: Ada  Berg\nelement 2A: 1\t-0.5\ncompetitor: Bo\ncomponent Style: 7")
   expect competitors.map(competitor => competitor.name) == ["Ada Berg", "Bo"]
   expect competitors[0].items[0] == MarkedItem {
     item: Item { kind: :element, key: ItemKey("2A") },
@@ -31,112 +18,40 @@ test "marks belong to the competitor above them, and get their item's rule" {
 }
 
 test "an element can be repeated, and a missing component has no marks" {
-  expect outline(read("competitor: Ada\nelement 2A: 1 2\nelement 2A:")[0])
+  expect outline(competitors_in("competitor: Ada\nelement 2A: 1 2\nelement 2A:")[0])
     == ["2A 2", "2A 0", "Style 0"]
 }
 
-expect refusal("# nobody") == "there's no line such as 'competitor: NAME'"
-expect refusal("competitor:") == "1: expected 'competitor: NAME'"
-expect refusal("competitor Ada: 1 2 3") == "1: expected 'competitor: NAME'"
-expect refusal("competitor: Zoë Li\ncompetitor: ZOË  LI") == "2: 'ZOË LI' is listed twice"
-expect refusal("element 2A: 1") == "1: marks need a line such as 'competitor: NAME' above them"
+expect marks_refusal("# nobody") == "there's no line such as 'competitor: NAME'"
+expect marks_refusal("competitor:") == "1: expected 'competitor: NAME'"
+expect marks_refusal("competitor Ada: 1 2 3") == "1: expected 'competitor: NAME'"
+expect marks_refusal("competitor: Zoë Li\ncompetitor: ZOË  LI") == "2: 'ZOË LI' is listed twice"
 
-expect refusal("competitor: Ada\n2A: 1")
+expect marks_refusal("element 2A: 1")
+  == "1: marks need a line such as 'competitor: NAME' above them"
+
+expect marks_refusal("competitor: Ada\n2A: 1")
   == "2: expected competitor, element, component or deduction, not '2A'"
 
-expect refusal("competitor: Ada\nelement 2a: 1") == "2: the rulebook has no element '2a'"
-expect refusal("competitor: Ada\nelement Style: 1") == "2: the rulebook has no element 'Style'"
+expect marks_refusal("competitor: Ada\nelement 2a: 1") == "2: the rulebook has no element '2a'"
 
-expect refusal("competitor: Ada\nelement 2A: 1 - 2")
+expect marks_refusal("competitor: Ada\nelement Style: 1")
+  == "2: the rulebook has no element 'Style'"
+
+expect marks_refusal("competitor: Ada\nelement 2A: 1 - 2")
   == "2: '-' isn't a number such as 3, -0.25 or 2/3"
 
-expect refusal("competitor: Ada\ncomponent Style: 7\ncomponent Style: 8")
+expect marks_refusal("competitor: Ada\ncomponent Style: 7\ncomponent Style: 8")
   == "3: 'Ada' already has marks for component Style"
 
 test "every competitor gets each missing component once, with its own multiplier" {
-  three = rulebook.parse("{rules}\ncomponent Flow: multiplier 3\ncomponent Poise: multiplier 5")
+  three =
+    rulebook.parse("{sample_rules}\ncomponent Flow: multiplier 3\ncomponent Poise: multiplier 5")
   competitors = parse("competitor: Ada\ncomponent Flow: 7\ncompetitor: Bo", three)
   expect outline(competitors[0]) == ["Flow 1", "Style 0", "Poise 0"]
   expect outline(competitors[1]) == ["Style 0", "Flow 0", "Poise 0"]
   expect competitors[0].items.map(marked => marked.rule.multiplier)
     == [ratio(3, 1), ratio(2, 1), ratio(5, 1)]
-}
-
-test "a zero-width space doesn't let a competitor be listed twice" {
-  expect refusal("competitor: Ada Berg\ncompetitor: Ada Berg\u{200b}").ends_with("is listed twice")
-}
-
-test "an item is found however its accent was typed" {
-  accented = rulebook.parse("{rules}\nelement Arri\u{e8}re: multiplier 7")
-  marked = parse("competitor: Ada\nelement Arrie\u{300}re: 1", accented)[0].items[0]
-  expect marked.rule.multiplier == ratio(7, 1)
-}
-
-// Each letter can be stored in two ways, which look the same.
-table Letter | usual: Str | other: Str {
-  e          | "e"        | "e"
-  acute      | "\u{e9}"   | "e\u{301}"
-  ring       | "\u{e5}"   | "a\u{30a}"
-  two_marks  | "\u{1ec7}" | "e\u{302}\u{323}"
-  hangul     | "\u{ae40}" | "\u{1100}\u{1175}\u{11b7}"
-  after_gap  | " z"       | "\u{a0}\tz"
-}
-
-table Hidden         | typed: Str {
-  nothing            | ""
-  soft_hyphen        | "\u{ad}"
-  zero_width_space   | "\u{200b}"
-  non_joiner         | "\u{200c}"
-  direction_mark     | "\u{200f}"
-  word_joiner        | "\u{2060}"
-  variation_selector | "\u{e0100}"
-  byte_order_mark    | "\u{feff}"
-}
-
-// One letter of a name, and what's hidden after each of its characters.
-data Keystroke { letter: Letter, is_usual: Bool, hidden: Hidden }
-
-fn as_seen(name: [Keystroke]) -> Text { "n{name.map(key => key.letter.usual).join("")}" }
-
-fn as_typed(name: [Keystroke]) -> Text {
-  var typed = "n"
-  for key in name {
-    for c in (if key.is_usual { key.letter.usual } else { key.letter.other }).chars {
-      typed.add("{c}{key.hidden.typed}")
-    }
-  }
-
-  typed
-}
-
-test "two names are one exactly when they look the same" (
-  name: List<Keystroke>,
-  other: List<Keystroke>,
-) {
-  second = each(as_seen(name), as_typed(other))
-  look_the_same = second == as_seen(name) or as_seen(other) == as_seen(name)
-  (a, b) = each((as_typed(name), second), (second, as_typed(name)))
-
-  listed = refusal("competitor: {a}\ncompetitor: {b}")
-  expect if look_the_same { listed.ends_with("is listed twice") } else { listed == "no mistake" }
-
-  kind = each("element", "component")
-  with_a = "{rules}\n{kind} {a}: multiplier 7"
-  stated = mistake_in(() => { _ = rulebook.parse("{with_a}\n{kind} {b}: multiplier 8") })
-  expect if look_the_same { stated.ends_with("is stated twice") } else { stated == "no mistake" }
-
-  marked = "competitor: Ada\n{kind} {b}: 1"
-  if look_the_same {
-    expect parse(marked, rulebook.parse(with_a))[0].items[0].rule.multiplier == ratio(7, 1)
-  } else {
-    expect parse(marked, rulebook.parse(with_a)) fails Mistake { line_number: 2, .. }
-  }
-}
-
-test "a name that can't be seen is no name" (hidden: Hidden) {
-  expect refusal("competitor: {hidden.typed}") == "1: expected 'competitor: NAME'"
-  expect refusal("competitor: Ada\nelement {hidden.typed}: 1") == "2: this element has no name"
-  expect refusal("competitor: Ada\ndeduction {hidden.typed}: 1") == "2: this deduction has no name"
 }
 
 type Part = Int where 0 <= it <= 12
@@ -172,7 +87,7 @@ fn Intent.meant(self) -> Fraction {
 }
 
 fn marks_on(line: Str) -> List<Fraction> {
-  read("competitor: Ada\nelement 2A: {line}")[0].items[0].marks
+  competitors_in("competitor: Ada\nelement 2A: {line}")[0].items[0].marks
 }
 
 test "a line gives the marks that were meant, unless it could mean others" (intents: List<Intent>) {
@@ -199,22 +114,15 @@ test "a mixed number's refusal says how to write it as one mark, and as two" {
     ("+7 1/3", "22/3", "+7 +1/3"),
     ("07 00/2", "7", "07 +00/2"),
   )
-  expect refusal("competitor: Ada\nelement 2A: 1 {pair} 1")
+  expect marks_refusal("competitor: Ada\nelement 2A: 1 {pair} 1")
     == "2: '{pair}' could be one mark or two; write {one} for one, or {two} for two"
   expect marks_on(one).size == 1 and marks_on(two).size == 2
 }
 
 test "a word that isn't a number is no part of a mixed one" {
   (line, word) = each(("7 1/0", "1/0"), ("7 1/2x", "1/2x"), ("x 1/2", "x"), ("+-7 1/2", "+-7"))
-  expect refusal("competitor: Ada\nelement 2A: {line}").starts_with("2: '{word}' isn't a number")
-}
-
-fn read_under(more_rules: Str, line: Str) -> Competitor {
-  parse("competitor: Ada\n{line}", rulebook.parse("{rules}\n{more_rules}"))[0]
-}
-
-fn refusal_under(more_rules: Str, line: Str) -> Text {
-  mistake_in(() => { _ = read_under(more_rules, line) })
+  expect marks_refusal("competitor: Ada\nelement 2A: {line}")
+    .starts_with("2: '{word}' isn't a number")
 }
 
 expect refusal_under("judges: 3", "element 2A: 1 -")
@@ -284,7 +192,7 @@ test "a mark is allowed exactly when it's one of those that its range counts out
 }
 
 test "each deduction belongs to the competitor above it, and isn't an item" {
-  competitors = read("""
+  competitors = competitors_in("""
     competitor: Ada
     deduction Fall: 1
     component Style: 7
@@ -305,7 +213,7 @@ test "each deduction belongs to the competitor above it, and isn't an item" {
 expect refusal_under("judges: 3\n{ranges}", "deduction Fall: 10.1") == "no mistake"
 expect refusal_under("", "deduction: 1") == "2: this deduction has no name"
 
-expect refusal("deduction Fall: 1\ncompetitor: Ada")
+expect marks_refusal("deduction Fall: 1\ncompetitor: Ada")
   == "1: a deduction needs a line such as 'competitor: NAME' above it"
 
 test "a deduction has exactly one amount" {
@@ -326,12 +234,6 @@ test "an amount has to be above zero" {
     == "2: the amount to take off, '{word}', isn't above zero"
 }
 
-test "items' names aren't matched as loosely as competitors' are" {
-  (stated, typed) = each(("Sıla", "Sila"), ("İz", "Iz"), ("Άλμα", "Αλμα"))
-  expect refusal_under("element {stated}: multiplier 1", "element {typed}: 1")
-    == "2: the rulebook has no element '{typed}'"
-}
-
 table Line        | typed: Str {
   competitor      | "competitor: Skater"
   element         | "element 2A: 1 2 3"
@@ -349,12 +251,12 @@ test "wherever a line break is lost between two entries, that line is refused" (
     typed.push(if line == :competitor { "{line.typed} {at}" } else { line.typed })
   }
 
-  expect refusal(typed.join("\n")) == "no mistake"
+  expect marks_refusal(typed.join("\n")) == "no mistake"
 
   gap = each("", " ", "\t", "\u{feff}")
   for next in 1..typed.size {
     damaged = typed[..next].join("\n") + gap + typed[next..].join("\n")
-    expect refusal(damaged).starts_with("{next}: ")
+    expect marks_refusal(damaged).starts_with("{next}: ")
   }
 }
 

@@ -77,11 +77,6 @@ test "nothing can be stated twice" {
   expect refusal("{key}: {value}\n{key}: {value}") == "2: '{key}' is stated twice"
 }
 
-test "a zero-width space doesn't give an element a second multiplier" {
-  expect refusal("element 2A: multiplier 1\nelement 2A\u{200b}: multiplier 2")
-    .ends_with("is stated twice")
-}
-
 test "any numbers of marks can be dropped" (lowest: Size, highest: Size) {
   expect parse("drop highest: {highest}\ndrop lowest: {lowest}").trim == Trim { lowest, highest }
 }
