@@ -2,8 +2,8 @@
 part proofs/event
 
 import big { Integer }
+import ./competitor { Competitor }
 import ./fraction { Fraction, exact_sum }
-import ./marks { Competitor }
 import ./names { CompetitorKey }
 import ./ranking { Merit }
 import ./rulebook { Cutoff, Rulebook }

@@ -1,9 +1,10 @@
 // Helpers that several modules' tests share.
 import big { Integer }
+import ./competitor { Competitor }
 import ./event { Event }
 import ./fraction { Fraction }
 import ./lines { Mistake }
-import ./marks { Competitor }
+import ./marks
 import ./rulebook
 
 pub type Denominator = Int where 1 <= it <= 1000

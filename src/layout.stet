@@ -1,6 +1,6 @@
 // What a breakdown has to show, for the claims in report.stet. None of this is run.
+import ./competitor { MarkedItem }
 import ./fraction { Fraction }
-import ./marks { MarkedItem }
 import ./notation { spells, spells_with_preview }
 import ./panel { Panel }
 import ./scoring { Figure, Row, Scorecard, Section }

@@ -2,9 +2,10 @@
 import cli
 import io
 import system
+import ./competitor { Competitor }
 import ./event { Event }
 import ./lines { Mistake }
-import ./marks { Competitor }
+import ./marks
 import ./report
 import ./rulebook { Rulebook }
 import ./scoring

@@ -1,4 +1,5 @@
 import ./helpers { competitors_in, marks_refusal, ratio, read_under, refusal_under, sample_rules }
+import ./rulebook { Item, ItemRule }
 
 fn outline(competitor: Competitor) -> List<Text> {
   competitor.items.map(marked => "{marked.rule.name} {marked.marks.size}")

@@ -1,8 +1,8 @@
 // Lays out a competitor's breakdown and total.
 import printf
 import unicode
+import ./competitor { Deduction, MarkedItem }
 import ./fraction { Fraction }
-import ./marks { Deduction, MarkedItem }
 import ./layout {
   shows_card, shows_deduction, shows_figure, shows_panel, shows_row, shows_section, shows_total,
 }

@@ -1,3 +1,4 @@
+import ./marks
 import ./rulebook
 
 const rules_text = """

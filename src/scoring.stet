@@ -1,6 +1,6 @@
 // Works out a competitor's scores, and keeps each step's figure for the breakdown.
+import ./competitor { Competitor, Deduction, MarkedItem }
 import ./fraction { Fraction, Ratio, exact_sum }
-import ./marks { Competitor, Deduction, MarkedItem }
 import ./panel { Panel }
 import ./rounding { rounds_to }
 import ./rulebook { Item, ItemRule, Kind, Rulebook, Step }

@@ -1,4 +1,5 @@
 import ./helpers { Denominator, ratio }
+import ./marks
 
 const items = """
   drop lowest: 1

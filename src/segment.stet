@@ -1,6 +1,6 @@
 // Scores and ranks one segment of an event.
+import ./competitor { Competitor }
 import ./fraction { Fraction }
-import ./marks { Competitor }
 import ./panel { in_rising_order, is_rising }
 import ./ranking { Merit }
 import ./rulebook { Rulebook }

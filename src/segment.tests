@@ -1,4 +1,5 @@
 import ./helpers { ratio }
+import ./marks
 
 const items = """
   drop lowest: 0
