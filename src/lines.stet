@@ -8,10 +8,10 @@ import ./numeral
 // The name may be empty. If it has several words, they have one space between them.
 pub data Entry {
   line_number: Int,
+  line: Str,  // as it was typed, but trimmed
   keyword: Text,
   name: Text,
   value: Text,
-  has_colon_between_digits: Bool = false,  // as in 2:15, but not 2: 15
 }
 
 // Something wrong with an input file. It has no line number if it's about the whole file.
@@ -50,14 +50,7 @@ fn read_entry(line: Str, line_number: Int) -> Entry {
   words = unicode.words(key)
   keyword = words.first()
     else fail Mistake { line_number, message: "this line starts with a colon" }
-  Entry {
-    line_number,
-    keyword,
-    name: words[1..].join(" "),
-    value: unicode.trim(value),
-    has_colon_between_digits: key.bytes.last() is some('0'..='9')
-      and value.bytes.first() is some('0'..='9'),
-  }
+  Entry { line_number, line, keyword, name: words[1..].join(" "), value: unicode.trim(value) }
 }
 
 pub fn Entry.mistake(self, message: Str) -> Mistake {

@@ -1,14 +1,31 @@
-fn entries(text: Str) -> List<Entry> {
-  var found = List<Entry>()
-  each_entry(text, entry => found.push(entry))
+// An entry without its line, which is only borrowed.
+data Parts { line_number: Int, keyword: Text, name: Text, value: Text }
+
+fn entries(text: Str) -> List<Parts> {
+  var found = List<Parts>()
+  each_entry(text, entry => {
+    Entry { line_number, keyword, name, value, .. } = entry
+    found.push(Parts { line_number, keyword, name, value })
+  })
+
   found
 }
 
 expect entries("\u{feff} component \tSkating  skills : 1  2 ")
-  == [Entry { line_number: 1, keyword: "component", name: "Skating skills", value: "1  2" }]
+  == [Parts { line_number: 1, keyword: "component", name: "Skating skills", value: "1  2" }]
 
-expect entries("competitor: Team #3: Juniors")
-  == [Entry { line_number: 1, keyword: "competitor", name: "", value: "Team #3: Juniors" }]
+expect entries("competitor: Team #3")
+  == [Parts { line_number: 1, keyword: "competitor", name: "", value: "Team #3" }]
+
+test "a line is split at its first colon, so that its reader can refuse any other" {
+  expect entries("a: b: c") == [Parts { line_number: 1, keyword: "a", name: "", value: "b: c" }]
+}
+
+test "an entry keeps its line's own spacing" {
+  var typed = List<Text>()
+  each_entry("\u{feff} a  b :1 \n# c\nd:\t2", entry => typed.push(entry.line))
+  expect typed == ["a  b :1", "d:\t2"]
+}
 
 expect entries("a: 1\nb 2") fails Mistake {
   line_number: 2,
@@ -42,5 +59,5 @@ test "a comment or a name can't swallow what looks like the next line" {
 test "an unusual line break at either end of a line is just space" {
   space = unusual_line_break()
   expect entries("{space}\n{space}a: 1{space}")
-    == [Entry { line_number: 2, keyword: "a", name: "", value: "1" }]
+    == [Parts { line_number: 2, keyword: "a", name: "", value: "1" }]
 }

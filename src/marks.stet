@@ -1,10 +1,10 @@
 // The file of judges' marks.
 import unicode
-import ./competitor { Amount, Competitor, Deduction, MarkedItem }
+import ./competitor { Competitor, MarkedItem }
+import ./deduction_line { read_deduction }
 import ./item_line { are_marks_of, is_acceptable, read_marks }
 import ./lines { Entry, Mistake }
 import ./names { CompetitorKey, ItemKey, is_blank_name }
-import ./notation { meaning, spells }
 import ./rulebook { Kind, Rulebook }
 
 const keywords = "competitor, element, component or deduction"
@@ -87,31 +87,6 @@ fn read_name(entry: Entry) -> Text {
   }
 
   name
-}
-
-fn read_deduction(entry: Entry) -> Deduction {
-  spec words = unicode.words(entry.value)
-  spec has_amount = words.size == 1 and meaning(words[0]) is some(number) and number.top > 0
-  spec has_name = not is_blank_name(entry.name)
-  claim succeeds == (has_name and has_amount and not entry.has_colon_between_digits)
-  claim if succeeds {
-    result.name == entry.name and spells(words[0], result.amount)
-  }
-
-  if is_blank_name(entry.name) { fail entry.mistake("this deduction has no name") }
-  if entry.has_colon_between_digits {
-    // This doesn't suggest the same line with a space, since that would take off the seconds.
-    fail entry.mistake(
-      "a colon between digits looks like a time; write 'deduction NAME: AMOUNT'"
-        + " with a space after its only colon, as in 'deduction Fall at 2m15s: 1'"
-    )
-  }
-
-  [word] = unicode.words(entry.value)
-    else fail entry.mistake("a deduction needs one amount, with nothing after it")
-  amount = Amount.of(entry.read_number(word))
-    else fail entry.mistake("the amount to take off, '{word}', isn't above zero")
-  Deduction { name: entry.name, amount }
 }
 
 fn read_marked_item(entry: Entry, rules: Rulebook) -> MarkedItem {
