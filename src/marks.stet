@@ -1,4 +1,4 @@
-// The file of judges' marks.
+// Reads the file of judges' marks, and gives each line to the competitor above it.
 import unicode
 import ./competitor { Competitor, MarkedItem }
 import ./deduction_line { read_deduction }
@@ -31,36 +31,17 @@ pub fn parse(
     every competitor in result { not competitor.name.has(':') }
   }
 
-  var competitors = List<Competitor>(), name_keys = Set<CompetitorKey>()
+  var competitors = List<Competitor>(), listed = Set<CompetitorKey>()
   lines.each_entry(text, entry => {
     invariant every competitor in competitors { competitor.follows_so_far(rules) }
     invariant every competitor in competitors {
-      name_keys.has(competitor.key) and not cuts.has(competitor.key)
+      listed.has(competitor.key) and not cuts.has(competitor.key)
     }
 
-    if entry.keyword == "competitor" {
-      name = read_name(entry)
-      key = CompetitorKey(name)
-      if not name_keys.add(key) { fail entry.mistake("'{name}' is listed twice") }
-      if cuts.get(key) is some(number) {
-        fail entry.mistake("'{name}' was cut after segment {number}")
-      }
-
-      competitors.push(Competitor { name, key, items: [], deductions: [] })
-    } else if entry.keyword == "deduction" {
-      deduction = read_deduction(entry)
-      edit competitor = competitors.last()
-        else fail entry.mistake("a deduction needs a line such as 'competitor: NAME' above it")
-      competitor.deductions.push(deduction)
-    } else {
-      marked = read_marked_item(entry, rules)
-      edit competitor = competitors.last()
-        else fail entry.mistake("marks need a line such as 'competitor: NAME' above them")
-      if marked.item.kind == :component and competitor.has(marked.item) {
-        fail entry.mistake("'{competitor.name}' already has marks for {marked.label()}")
-      }
-
-      competitor.items.push(marked)
+    match entry.keyword {
+      "competitor" => competitors.push(read_competitor(entry, edit listed, cuts))
+      "deduction" => add_deduction(edit competitors, entry)
+      else => add_item(edit competitors, entry, rules)
     }
   })
 
@@ -71,6 +52,22 @@ pub fn parse(
   for edit competitor in competitors { competitor.add_missing_components(rules) }
 
   competitors
+}
+
+// `listed` has everyone that the file has named so far.
+fn read_competitor(
+  entry: Entry,
+  edit listed: Set<CompetitorKey>,
+  cuts: Map<CompetitorKey, Int>,
+) -> Competitor {
+  name = read_name(entry)
+  key = CompetitorKey(name)
+  if not listed.add(key) { fail entry.mistake("'{name}' is listed twice") }
+  if cuts.get(key) is some(number) {
+    fail entry.mistake("'{name}' was cut after segment {number}")
+  }
+
+  Competitor { name, key, items: [], deductions: [] }
 }
 
 fn read_name(entry: Entry) -> Text {
@@ -87,6 +84,30 @@ fn read_name(entry: Entry) -> Text {
   }
 
   name
+}
+
+fn add_deduction(edit competitors: List<Competitor>, entry: Entry) {
+  deduction = read_deduction(entry)
+  edit competitor = competitor_above(edit competitors, entry)
+  competitor.deductions.push(deduction)
+}
+
+fn add_item(edit competitors: List<Competitor>, entry: Entry, rules: Rulebook) {
+  marked = read_marked_item(entry, rules)
+  edit competitor = competitor_above(edit competitors, entry)
+  if marked.item.kind == :component and competitor.has(marked.item) {
+    fail entry.mistake("'{competitor.name}' already has marks for {marked.label()}")
+  }
+
+  competitor.items.push(marked)
+}
+
+// Read the entry before calling this, so that a mistake in the line itself is reported first.
+fn competitor_above(competitors: [Competitor], entry: Entry) -> edit Competitor fails Mistake {
+  competitors.last() else fail entry.mistake(match entry.keyword {
+    "deduction" => "a deduction needs a line such as 'competitor: NAME' above it"
+    else => "marks need a line such as 'competitor: NAME' above them"
+  })
 }
 
 fn read_marked_item(entry: Entry, rules: Rulebook) -> MarkedItem {

@@ -79,6 +79,11 @@ test "each deduction belongs to the competitor above it, and isn't an item" {
 expect marks_refusal("deduction Fall: 1\ncompetitor: Ada")
   == "1: a deduction needs a line such as 'competitor: NAME' above it"
 
+test "a line's own mistake is reported before its lack of a competitor" {
+  expect marks_refusal("deduction: 1") == "1: this deduction has no name"
+  expect marks_refusal("element 3A: 1") == "1: the rulebook has no element '3A'"
+}
+
 table Line        | typed: Str {
   competitor      | "competitor: Skater"
   element         | "element 2A: 1 2 3"
