@@ -6,12 +6,13 @@ import ./competitor { Competitor }
 import ./event { Event }
 import ./lines { Mistake }
 import ./marks
+import ./names { CompetitorKey }
 import ./report
 import ./rulebook { Rulebook }
 import ./scoring
 import ./standings
 
-const exit_unscored = 1
+const exit_no_total_or_place = 1
 const exit_bad_input = 2
 const exit_output_lost = 3
 
@@ -34,6 +35,21 @@ data Options { standings: Bool, files: List<cli.File> }
 
 Options is cli.Cli { files as "RULEBOOK MARKS" }
 
+// One segment's pair of files.
+data SegmentFiles { rulebook: cli.File, marks: cli.File }
+
+fn Options.segments(self) -> List<SegmentFiles> {
+  claim 2 * result.size == @files.size
+  claim every at, segment in result {
+    identical(segment.rulebook, @files[2 * at]) and identical(segment.marks, @files[2 * at + 1])
+  }
+
+  List.filled_by(@files.size / 2, at => SegmentFiles {
+    rulebook: @files[2 * at],
+    marks: @files[2 * at + 1],
+  })
+}
+
 type BadInput { message: Text }
 
 fn load<T: Owned>(file: cli.File, parse: fn(Str) -> T fails Mistake) -> T {
@@ -50,8 +66,17 @@ fn load<T: Owned>(file: cli.File, parse: fn(Str) -> T fails Mistake) -> T {
   }
 }
 
+fn load_segment(
+  files: SegmentFiles,
+  cuts: Map<CompetitorKey, Int> = Map(),
+) -> (Rulebook, List<Competitor>) {
+  rules = load(files.rulebook, text => rulebook.parse(text))
+  competitors = load(files.marks, text => marks.parse(text, rules, cuts))
+  (rules, competitors)
+}
+
 // Returns how many competitors got no total. Nothing is printed unless both files are valid.
-fn print_scores(rulebook_file: cli.File, marks_file: cli.File) -> Int {
+fn load_and_print_breakdowns(files: SegmentFiles) -> Int {
   // It scores just what was read.
   claim before print_breakdowns(competitors, rules) {
     last rulebook.parse returned stated
@@ -62,8 +87,7 @@ fn print_scores(rulebook_file: cli.File, marks_file: cli.File) -> Int {
 
   claim if succeeds { print_breakdowns.calls.size == 1 }
 
-  rules = load(rulebook_file, text => rulebook.parse(text))
-  competitors = load(marks_file, text => marks.parse(text, rules))
+  (rules, competitors) = load_segment(files)
   print_breakdowns(competitors, rules)
 }
 
@@ -92,46 +116,51 @@ fn print_breakdowns(competitors: [Competitor], rules: Rulebook) -> Int {
     })
   }
 
-  var unscored = 0
+  var without_total = 0
   io.with_stdout(print => {
     for index, competitor in competitors {
       breakdown = break_down(competitor, rules)
-      if not breakdown.has_total { unscored += 1 }
+      if not breakdown.has_total { without_total += 1 }
       if index > 0 { print("\n") }
       print(breakdown.text)
     }
   })
 
-  unscored
+  without_total
+}
+
+// Returns how many competitors got no place. Nothing is printed unless all the files are valid.
+fn load_and_print_standings(segments: [SegmentFiles]) -> Int {
+  refuse_repeated_marks(segments)
+  print_standings(load_event(segments))
 }
 
 // Whether every segment's marks file has a name of its own.
-spec fn has_separate_marks(files: [cli.File]) -> Bool {
-  every later in 0..files.size / 2 {
-    every earlier in 0..later { files[2 * earlier + 1].text() != files[2 * later + 1].text() }
+spec fn has_separate_marks(segments: [SegmentFiles]) -> Bool {
+  every at, later in segments {
+    every earlier in segments[..at] { earlier.marks.text() != later.marks.text() }
   }
 }
 
-fn refuse_repeated_marks(files: [cli.File]) {
-  claim succeeds == has_separate_marks(files)
+fn refuse_repeated_marks(segments: [SegmentFiles]) {
+  claim succeeds == has_separate_marks(segments)
 
   var seen = Set<Text>()
-  for segment in 0..files.size / 2 {
-    invariant every earlier in 0..segment { seen.has(files[2 * earlier + 1].text()) }
+  for at, files in segments {
+    invariant every earlier in segments[..at] { seen.has(earlier.marks.text()) }
     invariant every name in seen {
-      any earlier in 0..segment { files[2 * earlier + 1].text() == name }
+      any earlier in segments[..at] { earlier.marks.text() == name }
     }
 
-    name = files[2 * segment + 1].text()
+    name = files.marks.text()
     if not seen.add(name) {
       fail BadInput { message: "the marks file '{name}' is named for two segments (see --help)" }
     }
   }
 }
 
-// The files are a rulebook and then marks, for each segment in turn.
-fn load_event(files: [cli.File]) -> Event {
-  proved require has_separate_marks(files)
+fn load_event(segments: [SegmentFiles]) -> Event {
+  proved require has_separate_marks(segments)
 
   // Each segment's marks are scored under the rulebook that was read just before them.
   claim before Event.add_segment(_, competitors, rules) {
@@ -142,16 +171,14 @@ fn load_event(files: [cli.File]) -> Event {
   }
 
   var contest = Event()
-  for pair in files.chunks(2) {
-    rules = load(pair[0], text => rulebook.parse(text))
-    competitors = load(pair[1], text => marks.parse(text, rules, contest.cuts()))
+  for files in segments {
+    (rules, competitors) = load_segment(files, contest.cuts())
     contest.add_segment(competitors, rules)
   }
 
   contest
 }
 
-// Returns how many competitors got no place.
 fn print_standings(contest: Event) -> Int {
   claim if succeeds { io.printed() == standings.render(contest).bytes }
   claim if succeeds {
@@ -160,13 +187,6 @@ fn print_standings(contest: Event) -> Int {
 
   io.with_stdout(print => print(standings.render(contest)))
   contest.entrants.count(entrant => entrant.place is none)
-}
-
-// Returns how many competitors got no place, or without `--standings`, no total.
-fn print_results(options: Options) -> Int {
-  if not options.standings { return print_scores(options.files[0], options.files[1]) }
-  refuse_repeated_marks(options.files)
-  print_standings(load_event(options.files))
 }
 
 fn complain(exit_code: u8, message: Str) -> u8 {
@@ -206,14 +226,20 @@ fn main() -> u8 {
     return 0
   }
 
-  unscored = print_results(options) catch e {
+  segments = options.segments()
+  lacking = (if options.standings {
+    load_and_print_standings(segments)
+  } else {
+    load_and_print_breakdowns(segments[0])
+  }) catch e {
     return match e {
       BadInput(bad) => complain(exit_bad_input, bad.message)
       io.Error(error) => output_lost(error)
     }
   }
 
-  if unscored == 0 { return 0 }
+  if lacking == 0 { return 0 }
+  subject = lacking.with_noun("competitor has", "competitors have")
   lacked = if options.standings { "place" } else { "total" }
-  complain(exit_unscored, "{unscored.with_noun("competitor has", "competitors have")} no {lacked}")
+  complain(exit_no_total_or_place, "{subject} no {lacked}")
 }
