@@ -1,20 +1,11 @@
 // The trimmed mean of one panel's marks.
 import ./fraction { Fraction, Ratio, exact_sum }
+import ./sorting { in_rising_order, is_rising, none_above }
 
 // How many marks to drop from each end.
 pub data Trim { lowest: Size, highest: Size }
 
 pub data Panel { lowest: List<Fraction>, kept: List<Fraction>, highest: List<Fraction> }
-
-pub spec fn is_rising(marks: [Fraction]) -> Bool {
-  marks.sorted((a, b) => a.value().is_below(b.value()))
-}
-
-pub spec fn none_above(lower: [Fraction], higher: [Fraction]) -> Bool {
-  every low in lower {
-    every high in higher { not high.value().is_below(low.value()) }
-  }
-}
 
 // Whether this is what's left when `marks` are trimmed.
 pub spec fn Panel.is_trim_of(self, marks: [Fraction], trim: Trim) -> Bool {
@@ -40,59 +31,6 @@ pub fn Trim.apply(self, marks: [Fraction]) -> Panel? {
   highest = sorted.split_off(sorted.size - @highest)
   kept = sorted.split_off(@lowest)
   Panel { lowest: sorted, kept, highest }
-}
-
-// A merge sort. std's sort only promises an order if its comparison is proved to return, which one
-// that multiplies big integers isn't.
-pub fn in_rising_order(take marks: List<Fraction>) -> List<Fraction> {
-  claim is_permutation(result, old marks) and is_rising(result)
-
-  if marks.size < 2 { return marks }
-  second_half = marks.split_off(marks.size / 2)
-  merge(in_rising_order(marks), in_rising_order(second_half))
-}
-
-fn merge(take first: List<Fraction>, take second: List<Fraction>) -> List<Fraction> {
-  proved require is_rising(first), is_rising(second)
-  claim is_permutation(result, old first + old second) and is_rising(result)
-
-  var falling = List<Fraction>()
-  falling.reserve(first.size + second.size)
-  while take_highest(edit first, edit second) is some(mark) {
-    invariant is_permutation(first + second + falling, old first + old second)
-    invariant is_rising(first), is_rising(second), is_rising(falling.reversed())
-    invariant none_above(first, falling), none_above(second, falling)
-
-    falling.push(mark)
-  }
-
-  falling.reverse()
-  falling
-}
-
-// Removes the highest mark that's in either list. Returns none if both are empty.
-fn take_highest(edit first: List<Fraction>, edit second: List<Fraction>) -> Fraction? {
-  proved require is_rising(first), is_rising(second)
-  claim is_rising(first), is_rising(second)
-  claim match result {
-    some(mark) => is_permutation(first + second + [mark], old first + old second)
-      and none_above(first, [mark])
-      and none_above(second, [mark])
-    none =>
-      (old first).is_empty() and (old second).is_empty() and first.is_empty() and second.is_empty()
-  }
-
-  a = first.last() else return second.pop()
-  b = second.last() else return first.pop()
-  prove every mark in first + second {
-    if b.value().is_below(a.value()) {
-      not a.value().is_below(mark.value())
-    } else {
-      not b.value().is_below(mark.value())
-    }
-  }
-
-  if b.is_below(a) { first.pop() } else { second.pop() }
 }
 
 pub fn Panel.mean(self) -> Fraction {

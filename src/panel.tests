@@ -30,8 +30,3 @@ test "one wild judge can't pull the mean outside the other judges' marks" (
   expect whole(others).any(mark => not mean.is_below(mark))
   expect whole(others).any(mark => not mark.is_below(mean))
 }
-
-test "marks are put in the order that whole numbers sort in" (marks: List<i8>) {
-  numbers = marks.map(mark => Int(mark))
-  expect in_rising_order(whole(numbers)) == whole(numbers.sorted())
-}

@@ -1,6 +1,6 @@
 // Numbers competitors from the best down. Ranks and places are both worked out here.
 import ./fraction { Fraction }
-import ./panel { in_rising_order, is_rising }
+import ./sorting { count_above, in_rising_order, is_rising, number_above }
 
 // More points win. Equal points go to the lower number in the first tie-break that differs.
 pub data Merit { points: Fraction, tie_breaks: List<Int> }
@@ -73,7 +73,9 @@ proof fn keys_count_alike(
   if merits.size > 0 {
     last = merits.size - 1
     keys_count_alike(key, merit, keys[..last], merits[..last], points)
-    if merits[last] is some(rival) { counts_keep_order(rival.points, merit.points, points) }
+    if merits[last] is some(rival) {
+      sorting.counts_keep_order(rival.points, merit.points, points)
+    }
   }
 }
 
@@ -122,37 +124,6 @@ fn count_before(key: SortKey, sorted: [SortKey]) -> Int {
   claim result == sorted.count(other => other < key)
 
   sorted.partition_point(other => other < key)
-}
-
-pub spec fn number_above(number: Fraction, numbers: [Fraction]) -> Int {
-  numbers.count(other => number.value().is_below(other.value()))
-}
-
-pub fn count_above(number: Fraction, rising: [Fraction]) -> Int {
-  proved require is_rising(rising)
-  claim result == number_above(number, rising)
-
-  // std's binary search has the same need as its sort, of a comparison that's proved to return.
-  var low = 0, high = rising.size
-  while low < high {
-    invariant 0 <= low <= high <= rising.size
-    invariant every at in 0..low { not number.value().is_below(rising[at].value()) }
-    invariant every at in high..rising.size { number.value().is_below(rising[at].value()) }
-
-    middle = (low + high) / 2
-    if number.is_below(rising[middle]) { high = middle } else { low = middle + 1 }
-  }
-
-  rising.size - low
-}
-
-// Counting the numbers above each of a list's own tells how they compare.
-pub proof fn counts_keep_order(first: Fraction, second: Fraction, numbers: [Fraction]) {
-  require numbers.has(first), numbers.has(second)
-  claim second.value().is_below(first.value())
-    == (number_above(first, numbers) < number_above(second, numbers))
-  claim second.value().equals(first.value())
-    == (number_above(first, numbers) == number_above(second, numbers))
 }
 
 // Whoever beats someone is ahead of them.

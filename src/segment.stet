@@ -1,10 +1,10 @@
 // Scores and ranks one segment of an event.
 import ./competitor { Competitor }
 import ./fraction { Fraction }
-import ./panel { in_rising_order, is_rising }
 import ./ranking { Merit }
 import ./rulebook { Rulebook }
 import ./scoring { Scorecard }
+import ./sorting { count_above, in_rising_order, is_rising, number_above }
 
 pub data Score { total: Fraction, rank: Int }
 
@@ -113,14 +113,14 @@ spec fn is_merit_of(merit: Merit?, figures: Figures?, subtotals: [Fraction]) -> 
     and merit is some(given)
     and given.points == own.total
     and given.tie_breaks.size == 1
-    and given.tie_breaks[0] == ranking.number_above(own.subtotal, subtotals)
+    and given.tie_breaks[0] == number_above(own.subtotal, subtotals)
 }
 
 fn merit_for(figures: Figures?, subtotals: [Fraction]) -> Merit? {
   proved require is_rising(subtotals)
 
   own = try figures
-  Merit { points: own.total, tie_breaks: [ranking.count_above(own.subtotal, subtotals)] }
+  Merit { points: own.total, tie_breaks: [count_above(own.subtotal, subtotals)] }
 }
 
 proof fn merits_count_alike(
@@ -139,7 +139,7 @@ proof fn merits_count_alike(
     last = field.size - 1
     merits_count_alike(merit, own, merits[..last], field[..last], subtotals)
     if field[last] is some(rival) {
-      ranking.counts_keep_order(rival.subtotal, own.subtotal, subtotals)
+      sorting.counts_keep_order(rival.subtotal, own.subtotal, subtotals)
     }
   }
 }
