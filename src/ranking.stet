@@ -1,4 +1,6 @@
 // Numbers competitors from the best down. Ranks and places are both worked out here.
+part proofs/ranking
+
 import ./fraction { Fraction }
 import ./sorting { count_above, in_rising_order, is_rising, number_above }
 
@@ -27,71 +29,19 @@ pub fn positions(merits: [Merit?]) -> List<Int?> {
 
   rising = in_rising_order(merits.filter_map(merit => merit?.points))
   keys = merits.map(merit => sort_key(merit, rising))
-
-  prove every at, merit in merits {
-    if merit is some(own) and keys[at] is some(key) {
-      1 + number_before(key, keys) == own.position_among(merits)
-    }
-  } by {
-    if merit is some(own) and keys[at] is some(key) {
-      keys_count_alike(key, own, keys, merits, rising)
-    }
-  }
-
+  proof all_keys_count_alike(keys, merits, rising)
   positions_by_key(keys)
 }
 
-// A lower key is better. It has no fractions, so that std can sort it.
+// How many have more points, and then the tie-breaks, so a lower key is better. The count stands in
+// for the points because std can sort a key that has no fractions.
 type SortKey = (Int, List<Int>)
-
-spec fn is_key_of(key: SortKey?, merit: Merit?, points: [Fraction]) -> Bool {
-  own = merit else return key is none
-  points.has(own.points)
-    and key is some((above, tie_breaks))
-    and above == number_above(own.points, points)
-    and tie_breaks == own.tie_breaks
-}
 
 fn sort_key(merit: Merit?, rising: [Fraction]) -> SortKey? {
   proved require is_rising(rising)
 
   own = try merit
   (count_above(own.points, rising), own.tie_breaks)
-}
-
-proof fn keys_count_alike(
-  key: SortKey,
-  merit: Merit,
-  keys: [SortKey?],
-  merits: [Merit?],
-  points: [Fraction],
-) {
-  require is_key_of(key, merit, points), keys.size == merits.size
-  require every at, other in merits { is_key_of(keys[at], other, points) }
-  claim 1 + number_before(key, keys) == merit.position_among(merits)
-
-  if merits.size > 0 {
-    last = merits.size - 1
-    keys_count_alike(key, merit, keys[..last], merits[..last], points)
-    if merits[last] is some(rival) {
-      sorting.counts_keep_order(rival.points, merit.points, points)
-    }
-  }
-}
-
-spec fn number_before(key: SortKey, keys: [SortKey?]) -> Int {
-  keys.count(other => other is some(rival) and rival < key)
-}
-
-proof fn sorting_keeps_count(key: SortKey, keys: [SortKey?], sorted: [SortKey]) {
-  require is_permutation(sorted, keys.filter_map(other => other))
-  claim sorted.count(other => other < key) == number_before(key, keys)
-
-  gaps_are_not_counted(key, keys)
-}
-
-proof fn gaps_are_not_counted(key: SortKey, keys: [SortKey?]) {
-  claim keys.filter_map(other => other).count(other => other < key) == number_before(key, keys)
 }
 
 fn positions_by_key(keys: [SortKey?]) -> List<Int?> {
@@ -114,11 +64,6 @@ fn positions_by_key(keys: [SortKey?]) -> List<Int?> {
   found
 }
 
-spec fn is_position_of(position: Int?, key: SortKey?, keys: [SortKey?]) -> Bool {
-  own = key else return position is none
-  position is some(number) and number == 1 + number_before(own, keys)
-}
-
 fn count_before(key: SortKey, sorted: [SortKey]) -> Int {
   proved require sorted.sorted((a, b) => a < b)
   claim result == sorted.count(other => other < key)
@@ -126,12 +71,16 @@ fn count_before(key: SortKey, sorted: [SortKey]) -> Int {
   sorted.partition_point(other => other < key)
 }
 
+// These last two state rules of fairness that every rank and place obeys. Nothing needs to call
+// them: they're proved so that a slip in `beats` or `position_among` can't break those rules.
+
 // Whoever beats someone is ahead of them.
 pub proof fn winner_is_ahead(winner: Merit, loser: Merit, merits: [Merit?]) {
   require merits.has(winner), winner.beats(loser)
   claim winner.position_among(merits) < loser.position_among(merits)
 }
 
+// Nobody's position depends on the order in which the merits are listed.
 pub proof fn order_is_ignored(merit: Merit, merits: [Merit?], reordered: [Merit?]) {
   require is_permutation(merits, reordered)
   claim merit.position_among(merits) == merit.position_among(reordered)

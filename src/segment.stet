@@ -1,4 +1,6 @@
 // Scores and ranks one segment of an event.
+part proofs/segment
+
 import ./competitor { Competitor }
 import ./fraction { Fraction }
 import ./ranking { Merit }
@@ -89,17 +91,7 @@ fn rank(field: [Figures?]) -> List<Showing> {
     if figures is some(own) { subtotals.has(own.subtotal) }
   }
 
-  prove every at, figures in field {
-    if figures is some(own) and merits[at] is some(merit) {
-      merit.position_among(merits)
-        == 1 + field.count(other => other is some(rival) and rival.beats(own))
-    }
-  } by {
-    if figures is some(own) and merits[at] is some(merit) {
-      merits_count_alike(merit, own, merits, field, subtotals)
-    }
-  }
-
+  proof all_merits_count_alike(merits, field, subtotals)
   ranks = ranking.positions(merits)
   List.filled_by(field.size, at => match (field[at], ranks[at]) {
     (some(figures), some(number)) => Showing.scored(Score { total: figures.total, rank: number })
@@ -107,39 +99,9 @@ fn rank(field: [Figures?]) -> List<Showing> {
   })
 }
 
-spec fn is_merit_of(merit: Merit?, figures: Figures?, subtotals: [Fraction]) -> Bool {
-  own = figures else return merit is none
-  subtotals.has(own.subtotal)
-    and merit is some(given)
-    and given.points == own.total
-    and given.tie_breaks.size == 1
-    and given.tie_breaks[0] == number_above(own.subtotal, subtotals)
-}
-
 fn merit_for(figures: Figures?, subtotals: [Fraction]) -> Merit? {
   proved require is_rising(subtotals)
 
   own = try figures
   Merit { points: own.total, tie_breaks: [count_above(own.subtotal, subtotals)] }
-}
-
-proof fn merits_count_alike(
-  merit: Merit,
-  own: Figures,
-  merits: [Merit?],
-  field: [Figures?],
-  subtotals: [Fraction],
-) {
-  require is_merit_of(merit, own, subtotals), merits.size == field.size
-  require every at, figures in field { is_merit_of(merits[at], figures, subtotals) }
-  claim merit.position_among(merits)
-    == 1 + field.count(other => other is some(rival) and rival.beats(own))
-
-  if field.size > 0 {
-    last = field.size - 1
-    merits_count_alike(merit, own, merits[..last], field[..last], subtotals)
-    if field[last] is some(rival) {
-      sorting.counts_keep_order(rival.subtotal, own.subtotal, subtotals)
-    }
-  }
 }

@@ -1,0 +1,47 @@
+// Lemmas for segment.stet, and the term that only they use.
+part of segment
+
+spec fn is_merit_of(merit: Merit?, figures: Figures?, subtotals: [Fraction]) -> Bool {
+  own = figures else return merit is none
+  subtotals.has(own.subtotal)
+    and merit is some(given)
+    and given.points == own.total
+    and given.tie_breaks.size == 1
+    and given.tie_breaks[0] == number_above(own.subtotal, subtotals)
+}
+
+proof fn all_merits_count_alike(merits: [Merit?], field: [Figures?], subtotals: [Fraction]) {
+  require merits.size == field.size
+  require every at, figures in field { is_merit_of(merits[at], figures, subtotals) }
+  claim every at, figures in field {
+    if figures is some(own) and merits[at] is some(merit) {
+      merit.position_among(merits)
+        == 1 + field.count(other => other is some(rival) and rival.beats(own))
+    }
+  } by {
+    if figures is some(own) and merits[at] is some(merit) {
+      merits_count_alike(merit, own, merits, field, subtotals)
+    }
+  }
+}
+
+proof fn merits_count_alike(
+  merit: Merit,
+  own: Figures,
+  merits: [Merit?],
+  field: [Figures?],
+  subtotals: [Fraction],
+) {
+  require is_merit_of(merit, own, subtotals), merits.size == field.size
+  require every at, figures in field { is_merit_of(merits[at], figures, subtotals) }
+  claim merit.position_among(merits)
+    == 1 + field.count(other => other is some(rival) and rival.beats(own))
+
+  if field.size > 0 {
+    last = field.size - 1
+    merits_count_alike(merit, own, merits[..last], field[..last], subtotals)
+    if field[last] is some(rival) {
+      sorting.counts_keep_order(rival.subtotal, own.subtotal, subtotals)
+    }
+  }
+}
