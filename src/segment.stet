@@ -18,18 +18,18 @@ pub fn Showing.score(self) -> Score? {
 }
 
 // What decides a rank. The subtotal is the one that breaks ties, or 0 for everyone if none does.
-type Figures { total: Fraction, subtotal: Fraction }
+type Performance { total: Fraction, subtotal: Fraction }
 
-spec fn Figures.beats(self, other: Figures) -> Bool {
+spec fn Performance.beats(self, other: Performance) -> Bool {
   other.total.value().is_below(@total.value())
     or (other.total.value().equals(@total.value())
       and other.subtotal.value().is_below(@subtotal.value()))
 }
 
 // Whether each showing has its competitor's total, and a rank that counts those who did better.
-spec fn are_ranked(showings: [Showing], field: [Figures?]) -> Bool {
-  showings.size == field.size and every at, figures in field {
-    match figures {
+spec fn are_ranked(showings: [Showing], field: [Performance?]) -> Bool {
+  showings.size == field.size and every at, performance in field {
+    match performance {
       some(own) => showings[at] is :scored(given)
         and given.total == own.total
         and given.rank == 1 + field.count(other => other is some(rival) and rival.beats(own))
@@ -54,20 +54,20 @@ pub fn score(competitors: [Competitor], rules: Rulebook) -> List<Showing> {
     result[at].agrees_with(scoring.score_competitor(competitor, rules))
   }
 
-  claim are_ranked(result, competitors.map(competitor => figures_for(competitor, rules)))
+  claim are_ranked(result, competitors.map(competitor => performance_of(competitor, rules)))
 
-  rank(competitors.map(competitor => figures_for(competitor, rules)))
+  rank(competitors.map(competitor => performance_of(competitor, rules)))
 }
 
-fn figures_for(competitor: Competitor, rules: Rulebook) -> Figures? {
+fn performance_of(competitor: Competitor, rules: Rulebook) -> Performance? {
   proved require competitor.follows(rules)
   spec breakdown = scoring.score_competitor(competitor, rules)
   claim result?.total == breakdown.total?.value
-  claim if result is some(figures) {
+  claim if result is some(performance) {
     match rules.tie_break {
-      some(:element) => breakdown.elements.subtotal?.value == figures.subtotal
-      some(:component) => breakdown.components.subtotal?.value == figures.subtotal
-      none => figures.subtotal.value().top == 0
+      some(:element) => breakdown.elements.subtotal?.value == performance.subtotal
+      some(:component) => breakdown.components.subtotal?.value == performance.subtotal
+      none => performance.subtotal.value().top == 0
     }
   }
 
@@ -79,29 +79,33 @@ fn figures_for(competitor: Competitor, rules: Rulebook) -> Figures? {
     none => Fraction.zero()
   }
 
-  Figures { total: total.value, subtotal }
+  Performance { total: total.value, subtotal }
 }
 
-fn rank(field: [Figures?]) -> List<Showing> {
+fn rank(field: [Performance?]) -> List<Showing> {
   claim are_ranked(result, field)
 
-  subtotals = in_rising_order(field.filter_map(figures => figures?.subtotal))
-  merits = field.map(figures => merit_for(figures, subtotals))
-  prove every figures in field {
-    if figures is some(own) { subtotals.has(own.subtotal) }
+  subtotals = in_rising_order(field.filter_map(performance => performance?.subtotal))
+  merits = field.map(performance => merit_for(performance, subtotals))
+  prove every performance in field {
+    if performance is some(own) { subtotals.has(own.subtotal) }
   }
 
   proof all_merits_count_alike(merits, field, subtotals)
   ranks = ranking.positions(merits)
   List.filled_by(field.size, at => match (field[at], ranks[at]) {
-    (some(figures), some(number)) => Showing.scored(Score { total: figures.total, rank: number })
+    (some(performance), some(number)) =>
+      Showing.scored(Score { total: performance.total, rank: number })
     else => Showing.no_total
   })
 }
 
-fn merit_for(figures: Figures?, subtotals: [Fraction]) -> Merit? {
+// A Merit's tie-breaks are whole numbers where lower is better, but a subtotal is a fraction where
+// higher is. The count of subtotals above it fits: it's lower for a higher subtotal, and the same
+// for an equal one.
+fn merit_for(performance: Performance?, subtotals: [Fraction]) -> Merit? {
   proved require is_rising(subtotals)
 
-  own = try figures
+  own = try performance
   Merit { points: own.total, tie_breaks: [count_above(own.subtotal, subtotals)] }
 }

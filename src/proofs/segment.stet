@@ -1,8 +1,8 @@
 // Lemmas for segment.stet, and the term that only they use.
 part of segment
 
-spec fn is_merit_of(merit: Merit?, figures: Figures?, subtotals: [Fraction]) -> Bool {
-  own = figures else return merit is none
+spec fn is_merit_of(merit: Merit?, performance: Performance?, subtotals: [Fraction]) -> Bool {
+  own = performance else return merit is none
   subtotals.has(own.subtotal)
     and merit is some(given)
     and given.points == own.total
@@ -10,16 +10,16 @@ spec fn is_merit_of(merit: Merit?, figures: Figures?, subtotals: [Fraction]) -> 
     and given.tie_breaks[0] == number_above(own.subtotal, subtotals)
 }
 
-proof fn all_merits_count_alike(merits: [Merit?], field: [Figures?], subtotals: [Fraction]) {
+proof fn all_merits_count_alike(merits: [Merit?], field: [Performance?], subtotals: [Fraction]) {
   require merits.size == field.size
-  require every at, figures in field { is_merit_of(merits[at], figures, subtotals) }
-  claim every at, figures in field {
-    if figures is some(own) and merits[at] is some(merit) {
+  require every at, performance in field { is_merit_of(merits[at], performance, subtotals) }
+  claim every at, performance in field {
+    if performance is some(own) and merits[at] is some(merit) {
       merit.position_among(merits)
         == 1 + field.count(other => other is some(rival) and rival.beats(own))
     }
   } by {
-    if figures is some(own) and merits[at] is some(merit) {
+    if performance is some(own) and merits[at] is some(merit) {
       merits_count_alike(merit, own, merits, field, subtotals)
     }
   }
@@ -27,13 +27,13 @@ proof fn all_merits_count_alike(merits: [Merit?], field: [Figures?], subtotals: 
 
 proof fn merits_count_alike(
   merit: Merit,
-  own: Figures,
+  own: Performance,
   merits: [Merit?],
-  field: [Figures?],
+  field: [Performance?],
   subtotals: [Fraction],
 ) {
   require is_merit_of(merit, own, subtotals), merits.size == field.size
-  require every at, figures in field { is_merit_of(merits[at], figures, subtotals) }
+  require every at, performance in field { is_merit_of(merits[at], performance, subtotals) }
   claim merit.position_among(merits)
     == 1 + field.count(other => other is some(rival) and rival.beats(own))
 
