@@ -6,7 +6,10 @@ import random
 import re
 import subprocess
 import sys
+from collections.abc import Callable, Sequence
+from dataclasses import dataclass
 from fractions import Fraction
+from functools import partial
 
 sys.set_int_max_str_digits(0)
 
@@ -70,10 +73,6 @@ def is_mixed_number(first, second):
     return bool(re.fullmatch(r"[+-]?\d+", first) and re.fullmatch(r"\d+/\d+", second)) and Fraction(second) < 1
 
 
-def looks_like_time(deduction):
-    return bool(re.search(r"[0-9]:[0-9]", deduction))
-
-
 def typed(marks):
     """Returns the words for these marks, with a plus sign wherever two could be taken for one."""
     return [f"+{mark}" if is_mixed_number(before, mark) else mark for before, mark in zip([""] + marks, marks)]
@@ -111,8 +110,70 @@ def preview(value):
     return f" ({'-' if value < 0 else ''}{decimal(int(abs(value) * 10000), 4)}...)"
 
 
+@dataclass(kw_only=True)
+class Case:
+    """How to make one random competition. Each count or size is drawn from the choices given here."""
+
+    seed: int
+    draw: Callable  # returns the text of a random number
+    competitor_count: int = 4
+    element_counts: Sequence[int] = range(4)
+    panel_sizes: Sequence[int] = (0, 2, 3, 4) + (5, 6, 7, 8, 9) * 3
+    deduction_counts: Sequence[int] = (0,)
+    has_checks: bool = False  # The rulebook may have `judges` and `range` lines.
+    has_mark_slip: bool = False
+    has_deduction_slips: bool = False
+
+
+@dataclass
+class Deduction:
+    items_above: int
+    name: str
+    colon: str  # with any space after it
+    amount: str
+
+    def line(self):
+        return f"deduction {self.name}{self.colon}{self.amount}"
+
+    def looks_like_time(self):
+        return bool(re.search(r"[0-9]:[0-9]", self.line()))
+
+    def is_allowed(self):
+        return Fraction(self.amount) > 0 and not self.looks_like_time()
+
+
+@dataclass
+class Routine:
+    """One competitor's lines. Each list is in the order of the file."""
+
+    items: list[tuple[str, list[str]]]  # each item's name and marks
+    deductions: list[Deduction]
+
+
+def random_routine(rng, case):
+    names = rng.choices(["Jump", "Spin"], k=rng.choice(case.element_counts)) + ["Skills", "Style"]
+    if case.competitor_count > 1 and rng.random() < 0.1:  # A line goes missing.
+        names.remove(rng.choice(names))
+    rng.shuffle(names)
+    panels = [[case.draw(rng) for _ in range(rng.choice(case.panel_sizes))] for _ in names]
+    return Routine(items=list(zip(names, panels)), deductions=[])
+
+
+def random_deduction(rng, case, items_above):
+    """A slip is an amount that's zero or below, or a colon that's between digits."""
+    amount = case.draw(rng)
+    while Fraction(amount) <= 0 and not (case.has_deduction_slips and rng.random() < 0.1):
+        amount = case.draw(rng)
+    name, colon = rng.choice(["Fall", "Time violation", "Jump", "Fall at 2"]), rng.choice([": ", ":"])
+    deduction = Deduction(items_above, name, colon, amount)
+    if deduction.looks_like_time() and not case.has_deduction_slips:
+        deduction.colon = ": "
+    return deduction
+
+
 class Competition:
-    def __init__(self, rng, draw, competitor_count, element_counts, panel_sizes):
+    def __init__(self, case):
+        rng, draw = random.Random(case.seed), case.draw
         self.lowest, self.highest = rng.randrange(3), rng.randrange(3)
         self.modes = {step: rng.choice(MODES) for step in STEPS if rng.random() < 0.4}
         self.rules = {  # (kind, multiplier, base)
@@ -121,33 +182,27 @@ class Competition:
             "Skills": ("component", draw(rng), None),
             "Style": ("component", draw(rng), None),
         }
-        self.routines = []
-        for _ in range(competitor_count):
-            names = rng.choices(["Jump", "Spin"], k=rng.choice(element_counts)) + ["Skills", "Style"]
-            if competitor_count > 1 and rng.random() < 0.1:  # A line goes missing.
-                names.remove(rng.choice(names))
-            rng.shuffle(names)
-            panels = [[draw(rng) for _ in range(rng.choice(panel_sizes))] for _ in names]
-            self.routines.append(list(zip(names, panels)))
+        self.routines = [random_routine(rng, case) for _ in range(case.competitor_count)]
         self.judges = None
         self.ranges = {}  # (low, high, step) for each kind
-        self.deductions = [[] for _ in self.routines]  # (items above it, name, colon, amount), in file order
+        if case.has_checks:
+            self.add_checks(rng)
+        if case.has_mark_slip:
+            self.make_mark_slip(rng)
+        self.add_deductions(rng, case)
 
-    def add_deductions(self, rng, draw, counts, has_slip):
-        """A slip is an amount that may be zero or below, or a colon that may be between digits."""
-        for routine, deductions in zip(self.routines, self.deductions):
-            for position in sorted(rng.randint(0, len(routine)) for _ in range(rng.choice(counts))):
-                amount = draw(rng)
-                while Fraction(amount) <= 0 and not (has_slip and rng.random() < 0.1):
-                    amount = draw(rng)
-                name, colon = rng.choice(["Fall", "Time violation", "Jump", "Fall at 2"]), rng.choice([": ", ":"])
-                if looks_like_time(name + colon + amount) and not has_slip:
-                    colon = ": "
-                deductions.append((position, name, colon, amount))
+    def all_items(self):
+        return [item for routine in self.routines for item in routine.items]
+
+    def add_deductions(self, rng, case):
+        for routine in self.routines:
+            count = rng.choice(case.deduction_counts)
+            positions = sorted(rng.randint(0, len(routine.items)) for _ in range(count))
+            routine.deductions = [random_deduction(rng, case, position) for position in positions]
 
     def add_checks(self, rng):
         """States a panel's size and ranges that all of the marks fit, with dashes for absent judges."""
-        lines = [line for routine in self.routines for line in routine]
+        lines = self.all_items()
         if rng.random() < 0.7:
             self.judges = max(len(marks) for _, marks in lines) + rng.randint(1, 2)
             for _, marks in lines:
@@ -161,9 +216,9 @@ class Competition:
                 step = Fraction(1, math.lcm(*((value - low).denominator for value in values)))
                 self.ranges[kind] = (low, max(values), rng.choice([None, step, step]))
 
-    def make_slip(self, rng):
+    def make_mark_slip(self, rng):
         """Changes one line of marks, in a way that the rulebook may or may not rule out."""
-        name, marks = rng.choice([line for routine in self.routines for line in routine])
+        name, marks = rng.choice(self.all_items())
         low, high, step = self.ranges.get(self.rules[name][0], (0, 0, None))
         nudge = rng.choice([step or 1, Fraction(1, 10**70)]) * rng.choice([-1, 1])
         word = rng.choice(["-", written(Fraction(low + nudge)), written(Fraction(high + nudge))])
@@ -181,15 +236,14 @@ class Competition:
 
     def marks_lines(self):
         """Yields each line of the marks file, and whether it's allowed."""
-        for index, (routine, deductions) in enumerate(zip(self.routines, self.deductions)):
+        for index, routine in enumerate(self.routines):
             yield f"competitor: Skater {index}", True
             lines = [
                 (" ".join([f"{self.rules[name][0]} {name}:", *typed(marks)]), self.allows(name, marks))
-                for name, marks in routine
+                for name, marks in routine.items
             ]
-            for position, name, colon, amount in reversed(deductions):
-                line = f"deduction {name}{colon}{amount}"
-                lines.insert(position, (line, Fraction(amount) > 0 and not looks_like_time(line)))
+            for deduction in reversed(routine.deductions):
+                lines.insert(deduction.items_above, (deduction.line(), deduction.is_allowed()))
             yield from lines
 
     def first_refused_line(self):
@@ -236,15 +290,14 @@ class Competition:
         shown += [written(Fraction(base))] if base else []
         return self.settle(f"{kind} score", product + Fraction(base or 0), shown)
 
-    def breakdown(self, routine, deductions):
+    def breakdown(self, routine):
         """Returns the words of each line below the headings."""
-        missing = [name for name in ["Skills", "Style"] if name not in dict(routine)]
-        routine = [(name, [mark for mark in marks if mark != "-"]) for name, marks in routine]
-        routine = routine + [(name, []) for name in missing]
+        items = [(name, [mark for mark in marks if mark != "-"]) for name, marks in routine.items]
+        items += [(name, []) for name in ["Skills", "Style"] if name not in dict(routine.items)]
         rows, explanations, subtotals = [], [], []
         for kind in KINDS:
             scores = []
-            for name, marks in routine:
+            for name, marks in items:
                 if self.rules[name][0] == kind:
                     rows.append([name])
                     scores.append(self.score_item(name, marks, rows[-1]))
@@ -256,10 +309,11 @@ class Competition:
                     rows[-1] += ["no", "score"]
                 else:
                     subtotals.append(self.settle(f"{kind} subtotal", sum(scores), rows[-1]))
-        rows += [f"Deduction for {name}: {written(-Fraction(amount))}".split() for _, name, _, amount in deductions]
+        for deduction in routine.deductions:
+            rows.append(f"Deduction for {deduction.name}: {written(-Fraction(deduction.amount))}".split())
         if explanations:
             return rows + explanations + [["Total:", "no", "score"]]
-        exact = sum(subtotals) - sum(Fraction(amount) for *_, amount in deductions)
+        exact = sum(subtotals) - sum(Fraction(deduction.amount) for deduction in routine.deductions)
         total = self.settle("total", exact, [])
         origin = "" if total == exact else f", rounded from {written(exact)}"
         return rows + [f"Total: {written(total)}{preview(total)}{origin}".split()]
@@ -272,15 +326,8 @@ class Competition:
         )
 
 
-def check(seed, draw, competitor_count, element_counts, panel_sizes, has_checks=False, has_slip=False, deduction_counts=(0,)):
-    rng = random.Random(seed)
-    competition = Competition(rng, draw, competitor_count, element_counts, panel_sizes)
-    if has_checks:
-        competition.add_checks(rng)
-    if has_slip:
-        competition.make_slip(rng)
-    competition.add_deductions(rng, draw, deduction_counts, has_slip)
-    case = f"seed {seed} of {draw.__name__}, {has_checks=}, {has_slip=}, {deduction_counts=}"
+def check(case):
+    competition = Competition(case)
     competition.write_files()
     run = subprocess.run([os.environ["PROGRAM"], "rulebook", "marks"], capture_output=True, text=True)
     if line_number := competition.first_refused_line():
@@ -288,12 +335,12 @@ def check(seed, draw, competitor_count, element_counts, panel_sizes, has_checks=
         assert run.stderr.startswith(f"panelscore: marks:{line_number}: "), (case, run.stderr)
         return
     blocks = run.stdout.split("\n\n")
-    assert len(blocks) == competitor_count, (case, run.stderr)
+    assert len(blocks) == case.competitor_count, (case, run.stderr)
     unscored = 0
     for index, (block, routine) in enumerate(zip(blocks, competition.routines)):
         name, _headings, *lines = block.splitlines()
         assert name == f"Skater {index}", (case, name)
-        expected = competition.breakdown(routine, competition.deductions[index])
+        expected = competition.breakdown(routine)
         assert [line.split() for line in lines] == expected, f"{case}:\n{block}\n{expected}"
         unscored += expected[-1] == ["Total:", "no", "score"]
     subject = "1 competitor has" if unscored == 1 else f"{unscored} competitors have"
@@ -301,18 +348,29 @@ def check(seed, draw, competitor_count, element_counts, panel_sizes, has_checks=
     assert (run.returncode, run.stderr) == ending, (case, run.returncode, run.stderr)
 
 
-PANEL_SIZES = [0, 2, 3, 4] + [5, 6, 7, 8, 9] * 3
 for draw, runs in [(short_number, 300), (long_number, 60), (near_miss, 60), (word_edge, 60), (any_number, 60)]:
     for seed in range(runs):
-        check(seed, draw, competitor_count=4, element_counts=range(4), panel_sizes=PANEL_SIZES)
-        check(seed, draw, 4, range(4), PANEL_SIZES, has_checks=True, has_slip=seed % 3 > 0)
-        check(seed, draw, 4, range(4), PANEL_SIZES, seed % 2 == 0, seed % 4 == 0, deduction_counts=range(4))
+        check(Case(seed=seed, draw=draw))
+        check(Case(seed=seed, draw=draw, has_checks=True, has_mark_slip=seed % 3 > 0))
+
+        # With deductions, half of the rulebooks have checks, and half of those meet both kinds of slip.
+        check(
+            Case(
+                seed=seed,
+                draw=draw,
+                deduction_counts=range(4),
+                has_checks=seed % 2 == 0,
+                has_mark_slip=seed % 4 == 0,
+                has_deduction_slips=seed % 4 == 0,
+            )
+        )
 
 # Nothing limits the input's size, so these go far past a real competition in each direction.
-check(1, short_number, competitor_count=1000, element_counts=[12], panel_sizes=[9])
-check(2, short_number, competitor_count=1, element_counts=[10_000], panel_sizes=range(5, 15))
-check(3, short_number, competitor_count=1, element_counts=[1], panel_sizes=[20_000])
-check(4, huge_number, competitor_count=1, element_counts=[2], panel_sizes=[5])
-check(5, short_number, competitor_count=1, element_counts=[1], panel_sizes=[20_000], has_checks=True)
-check(6, short_number, competitor_count=1, element_counts=[1], panel_sizes=[5], deduction_counts=[20_000])
-check(7, huge_number, competitor_count=1, element_counts=[0], panel_sizes=[5], deduction_counts=[2])
+check(Case(seed=1, draw=short_number, competitor_count=1000, element_counts=[12], panel_sizes=[9]))
+solo = partial(Case, competitor_count=1)
+check(solo(seed=2, draw=short_number, element_counts=[10_000], panel_sizes=range(5, 15)))
+check(solo(seed=3, draw=short_number, element_counts=[1], panel_sizes=[20_000]))
+check(solo(seed=4, draw=huge_number, element_counts=[2], panel_sizes=[5]))
+check(solo(seed=5, draw=short_number, element_counts=[1], panel_sizes=[20_000], has_checks=True))
+check(solo(seed=6, draw=short_number, element_counts=[1], panel_sizes=[5], deduction_counts=[20_000]))
+check(solo(seed=7, draw=huge_number, element_counts=[0], panel_sizes=[5], deduction_counts=[2]))
