@@ -1,12 +1,22 @@
 # panelscore
 
-Turns judges' marks into competition scores. For each element and component it drops the highest
-and lowest marks, averages the rest, applies the rulebook's multiplier and adds any base value. It
-takes any [deductions](#deductions) off the total. It works in exact fractions, and rounds to
-hundredths only where the rulebook says to. It can also add up an event's segments and say who won:
-see [Standings](#standings).
+panelscore is a terminal command for the scorer of a judged sport, such as figure skating. It turns
+the judges' marks into each competitor's breakdown and total.
 
-Build it with `stet release -o out/panelscore`, and give it a rulebook and a file of marks:
+A panel of judges marks each **element**, such as a jump, and each **component**, which is an
+overall quality such as presentation. Both are called **items** here. For each item, panelscore
+drops the highest and lowest marks, averages the rest, applies the rulebook's multiplier and adds
+any base value. It works in exact fractions, and rounds to hundredths only where the rulebook says
+to, since a stray hundredth can change who wins.
+
+It can also add up the **segments** of an event, such as a short program and a free skate, and print
+the [standings](#standings). Its arithmetic and its ranking are proved, while parts of reading the
+files and printing the results are [only tested](#whats-proved-and-whats-only-tested).
+
+## Scoring a competition
+
+Run every command on this page from the project's top folder. First build the program with
+`stet release -o out/panelscore`. Then give it a rulebook and a file of marks:
 
 ```
 $ out/panelscore examples/rulebook.txt examples/marks.txt
@@ -20,6 +30,23 @@ Ada Berg
   Total: 23.99
 
 Bo Chen
+  Item                Marks (dropped)              Mean  Multiplier        Product  Base             Score
+  3Lz                 (0) 1 1 2 (2)                 4/3        0.59  59/75 -> 0.79  5.90              6.69
+  Element subtotal                                                                                    6.69
+  Skating skills      (7) 7 7 7.25 (7.5)  85/12 -> 7.08        1.67        11.8236        11.8236 -> 11.82
+  Component subtotal                                                                                 11.82
+  Total: 18.51
+```
+
+Marks are shown in rising order, with the dropped ones in parentheses. An arrow shows a value before
+and after rounding, and a value whose decimal never ends is shown as a fraction.
+
+If a panel has too few marks to leave one after dropping, its item gets an explanation and no score,
+and that competitor gets no total:
+
+```
+$ out/panelscore examples/rulebook.txt examples/short-panel.txt
+Bo Chen
   Item                Marks (dropped)              Mean  Multiplier  Product  Base             Score
   3Lz                 1 2                                                                   no score
   Element subtotal                                                                          no score
@@ -30,17 +57,17 @@ Bo Chen
 panelscore: 1 competitor has no total
 ```
 
-Marks are shown in rising order, with the dropped ones in parentheses. An arrow shows a value before
-and after rounding, and a value whose decimal never ends is shown as a fraction.
-
-It exits with 0 if everyone has a total, 1 if someone has none, 2 for a mistake in the command line
-or a file (and then prints no scores), and 3 if the output couldn't be written. If a pipe's reader
-stops early, as `head` does, it exits quietly with 141.
+The program exits with 0 if everyone has a total, 1 if someone has none, 2 for a mistake in the
+command line or a file (and then prints no scores), and 3 if the output couldn't be written. If a
+pipe's reader stops early, as `head` does, it exits quietly with 141. It can't notice every mistake,
+so read about the [slips that get through](#limits-and-slips-that-get-through).
 
 ## The files
 
-Both are UTF-8 text. Blank lines and lines that begin with `#` are skipped. A number is written like
-`3`, `-0.25` or `2/3`.
+Both files are UTF-8 text. Blank lines and lines that begin with `#` are skipped. A number is
+written like `3`, `-0.25` or `2/3`.
+
+### The rulebook
 
 The rulebook has to say how many marks to drop from each end, even if that's 0. Each item has a
 multiplier, and an element may have a base value after it.
@@ -96,20 +123,22 @@ A mode that begins with `half` goes to the nearest hundredth, and says where an 
 | `ceiling` | 0.13 | 0.13 | 0.14 | -0.12 | -0.12 |
 | `floor` | 0.12 | 0.12 | 0.13 | -0.13 | -0.13 |
 
+### The marks
+
 The marks file lists each competitor, and then their items, named as in the rulebook. Spaces
 separate the marks. If a judge gave no mark, write a lone `-` in its place. That's an entry but not
 a mark, so it's never dropped, averaged, shown or counted in an explanation. Without `judges`, a
 lone `-` is refused, so leave the mark out.
 
 ```
+# The third judge gave no mark for Ada's 2A.
 competitor: Ada Berg
 element 3Lz: 2 3 1 3 2
 element 2A: -1 -2 - -1 -3
 component Skating skills: 8.25 8.5 8 8.25 9
 
-# Only two judges marked this jump.
 competitor: Bo Chen
-element 3Lz: 1 - - 2 -
+element 3Lz: 1 1 0 2 2
 component Skating skills: 7 7.25 7.5 7 7
 ```
 
@@ -173,10 +202,13 @@ or `-1/3`.
 
 `panelscore --standings RULEBOOK MARKS [RULEBOOK MARKS]...` prints standings instead of breakdowns.
 Each pair of files is a segment, numbered from 1 and scored under its own rulebook. Names match
-across files by [the rule above](#the-files), and are printed as first spelled. In examples/event:
+across files by [the rule above](#names), and are printed as first spelled. In this example, Cy is
+cut after the short program, and Eve gets no place because she withdraws before the free skate.
 
 ```
-$ ../../out/panelscore --standings short-rules.txt short-marks.txt free-rules.txt free-marks.txt
+$ out/panelscore --standings \
+    examples/event/short-rules.txt examples/event/short-marks.txt \
+    examples/event/free-rules.txt examples/event/free-marks.txt
 Place  Competitor  Score 1  Rank 1  Score 2  Rank 2     Total  Note
 1      Bo            12.00       2    21.00       1     33.00  tie-break
 2      Ada           13.00       1    20.00       2     33.00  tie-break
@@ -217,8 +249,8 @@ these that applies:
 Segments may share a rulebook, but a marks file that's named for two of them is refused as a mistake
 in the command line, before any file is read.
 
-It exits with 0 if everyone has a place, and 1 if someone has none. The other exit codes are as for
-breakdowns.
+The program exits with 0 if everyone has a place, and 1 if someone has none. The other exit codes
+are as for breakdowns.
 
 ## Limits, and slips that get through
 
@@ -241,18 +273,27 @@ The program doesn't refuse any of these, so check for them yourself.
   path to the same file, is scored as another segment.
 
 **Names**
-- `O'Neil` and `O’Neil` are two people, since their apostrophes differ. So are `Ada` and `Аda`, whose
-  first letter is Cyrillic.
+- `O'Neil` and `O’Neil` are two people, since their apostrophes differ. So are `Ada` and `Аda`,
+  whose first letter is Cyrillic.
 - `Sıla` and `Sila` are one person.
 - A viewer may draw the row of a Hebrew or Arabic name backward, with its numbers under the wrong
   headings, though the row is printed in the right order. That goes for an item's name too.
 
-## What's proved, and what isn't
+## What's proved, and what's only tested
 
-These are proved for numbers, panels and competitions of any size. The jobs that are only tested
-are listed after them.
+In short, once the rules and marks have been read, it's proved that every score, total, rank, place
+and cut is worked out exactly as this page says. It's also proved that each number is read and
+written with exactly its value.
 
-**Reading,** once a file has been split into lines and words
+The work around that is only tested. This includes splitting a file into lines, giving each line to
+the right competitor, telling whether two names match, laying out the tables and wording the
+messages. The rest of this section gives the details.
+
+### What's proved
+
+These hold for numbers, panels and competitions of any size. `stet prove --thorough` checks them.
+
+**Reading.** These hold once a file has been split into lines and words.
 - A word counts as a number exactly when it's written like `3`, `-0.25` or `+2/3` and doesn't divide
   by zero. It gets exactly the value that's written.
 - A line's marks are accepted exactly when all of these hold:
@@ -272,7 +313,7 @@ are listed after them.
   between digits, and there's just one word after the colon, which is a number above zero. It gives
   that name and that amount.
 
-**Scoring,** for the rules and marks that were read
+**Scoring.** These hold for the rules and marks that were read.
 - Exactly the stated numbers of marks are dropped, even when judges tie, and they're the lowest and
   the highest. The mean is the exact average of all the rest. Before any rounding, it lies within
   the range of the marks that were kept.
@@ -287,7 +328,7 @@ are listed after them.
   exactly when they have at least one item, and every item has a score. So no total leaves out one
   of the rulebook's components.
 
-**Standings,** for the rules and marks that were read
+**Standings.** These also hold for the rules and marks that were read.
 - No event is loaded from a command line that has the same name for two segments' marks files, and
   no other is refused for that reason.
 - A segment's score is the total that's worked out for that competitor's breakdown. A rank is one
@@ -302,7 +343,7 @@ are listed after them.
 - A competitor is cut exactly when their place is past a segment's `advance`. Nothing about them
   changes after that, and no later marks file that lists them is scored.
 
-**Printing**
+**Printing.** These hold for the results that were worked out.
 - A number is written with exactly its value, and reads back the same. The preview after a total
   such as `7/3 (2.3333...)` is its first four places.
 - Each cell of a breakdown's table holds the number that belongs under its heading. It has an arrow
@@ -322,11 +363,13 @@ The proofs take the claims of Stet's standard and big-number libraries as given.
 a crash, such as running out of memory. That no divisor is zero, and that indexes and machine
 integers stay in range, is checked at run time wherever the compiler can't prove it.
 
-These are only tested:
+### What's only tested
+
+`stet test --thorough --scripts` runs the tests, which are all that checks these jobs:
 - Splitting the files into lines and words, and filing each line under the right competitor, item or
   step. So it's only tested that no competitor is left out, that no line of marks or deduction is
   lost, doubled or given to someone else on the way in, and that every line's entries are counted.
-- Finding that a colon is between digits.
+- Finding that a name is blank, or that a colon is between digits.
 - Gathering the rulebook's lines into one set of rules, accepting every valid file, and reporting a
   mistake with its file and line. What a refusal says is only tested too.
 - Telling whether two names are the same, which the proofs about the standings rely on.
@@ -340,6 +383,8 @@ These are only tested:
 - Which way a number is written: as a decimal if it ends, and with at least two places for a score
   or a deduction.
 - The other exit codes.
+
+Each module's tests are beside it in src/, and those in src/end_to_end/ run the whole command.
 
 test/model.py compares every word of each breakdown's rows and total with a separate model's, on
 random competitions and very large ones. Its numbers include long decimals, ones that are a hair

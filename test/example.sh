@@ -1,21 +1,29 @@
 #!/bin/sh
-# Runs README.md's examples, and checks that the README shows what they print.
+# Runs README.md's examples as they're written, and checks that it shows what they print.
 set -eu
-project=$(dirname "$0")/..
+project=$(cd "$(dirname "$0")/.." && pwd)
 
-# Takes how the command begins in the README, and then its arguments.
+# This folder stands in for the project's top.
+mkdir out
+ln -s "$PROGRAM" out/panelscore
+ln -s "$project/examples" examples
+
+# Takes the example's position in the README, and its exit code.
 check() {
-  start=$1
-  shift
+  awk -v wanted="$1" '
+    /^```/ { part = "" }
+    /^\$ / && ++count == wanted { part = "command"; sub(/^\$ /, "") }
+    part { print > (part wanted) }
+    part == "command" && !/\\$/ { part = "shown" }
+  ' "$project/README.md"
+
   code=0
-  "$PROGRAM" "$@" > out 2> err || code=$?
-  test "$code" = 1
-  cat err >> out
-  sed -n "\\|^\\$ $start|,/^\`\`\`/p" "$project/README.md" | sed '1d;$d' | diff - out
+  sh "command$1" > printed 2> err || code=$?
+  test "$code" = "$2"
+  cat printed err | diff "shown$1" -
 }
 
-check "out/panelscore examples" "$project/examples/rulebook.txt" "$project/examples/marks.txt"
-
-event=$project/examples/event
-check "../../out/panelscore --standings" --standings \
-  "$event/short-rules.txt" "$event/short-marks.txt" "$event/free-rules.txt" "$event/free-marks.txt"
+check 1 0
+check 2 1
+check 3 1
+test "$(grep -c '^\$ ' "$project/README.md")" = 3
