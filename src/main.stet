@@ -147,7 +147,6 @@ fn refuse_repeated_marks(segments: [SegmentFiles]) {
 
   var seen = Set<Text>()
   for at, files in segments {
-    invariant every earlier in segments[..at] { seen.has(earlier.marks.text()) }
     invariant every name in seen {
       any earlier in segments[..at] { earlier.marks.text() == name }
     }

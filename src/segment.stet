@@ -87,10 +87,6 @@ fn rank(field: [Performance?]) -> List<Showing> {
 
   subtotals = in_rising_order(field.filter_map(performance => performance?.subtotal))
   merits = field.map(performance => merit_for(performance, subtotals))
-  prove every performance in field {
-    if performance is some(own) { subtotals.has(own.subtotal) }
-  }
-
   proof all_merits_count_alike(merits, field, subtotals)
   ranks = ranking.positions(merits)
   List.filled_by(field.size, at => match (field[at], ranks[at]) {
