@@ -286,8 +286,8 @@ and cut is worked out exactly as this page says. It's also proved that each numb
 written with exactly its value.
 
 The work around that is only tested. This includes splitting a file into lines, giving each line to
-the right competitor, telling whether two names match, laying out the tables and wording the
-messages. The rest of this section gives the details.
+the right competitor, telling whether two names match, knowing each way of rounding by its name,
+laying out the tables and wording the messages. The rest of this section gives the details.
 
 ### What's proved
 
