@@ -38,8 +38,9 @@ Bo Chen
   Total: 18.51
 ```
 
-Marks are shown in rising order, with the dropped ones in parentheses. An arrow shows a value before
-and after rounding, and a value whose decimal never ends is shown as a fraction.
+The breakdowns come in the order of the marks file, and aren't ranked. Marks are shown in rising
+order, with the dropped ones in parentheses. An arrow shows a value before and after rounding, and a
+value whose decimal never ends is shown as a fraction.
 
 If a panel has too few marks to leave one after dropping, its item gets an explanation and no score,
 and that competitor gets no total:
