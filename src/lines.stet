@@ -8,7 +8,8 @@ import ./numeral
 // The name may be empty. If it has several words, they have one space between them.
 pub data Entry {
   line_number: Int,
-  line: Str,  // as it was typed, but trimmed
+  // As it was typed, but trimmed. Only deductions use it, to tell 2:15 from 2: 15.
+  line: Str,
   keyword: Text,
   name: Text,
   value: Text,
